@@ -1,0 +1,80 @@
+const every_kind = """
+  link Head sea flow=-0.5/2.5 mixing=4
+  estuary salinity=34 decay=1/0.5
+  river Avon reach=Head flow=1/2
+  source "Top Farm" reach=Pool load=1e9/4e10 flow=0/0.5
+  bed Head reach=Pool
+  station Pier reach=Head access=no
+  reach Head volume=2e5
+  reach Pool volume=100 decay=3
+  """
+
+fn amounts(dry: F64, wet: F64) -> ByWeather<Amount> {
+  ByWeather { dry: Amount(dry), wet: Amount(wet) }
+}
+
+fn flows(dry: Flow, wet: Flow) -> ByWeather<Flow> { ByWeather { dry, wet } }
+
+test "every kind of line is read, in any order" {
+  text = each(every_kind, "\u{feff}{every_kind.replace("\n", "\r\n")}")
+  expect read_layout(text) == Layout {
+    sea_salinity: Amount(34.0),
+    reaches: [
+      Reach { name: "Head", volume: Amount(2e5), decay: amounts(1.0, 0.5) },
+      Reach { name: "Pool", volume: Amount(100.0), decay: amounts(3.0, 3.0) },
+    ],
+    inflows: [Inflow { reach: 0, flow: flows(1, 2) }, Inflow { reach: 1, flow: flows(0, 0.5) }],
+    links: [Link { from: :reach(0), to: :sea, flow: flows(-0.5, 2.5), mixing: flows(4, 4) }],
+    sources: [Source { name: "Top Farm", reach: 1, load: amounts(1e9, 4e10) }],
+    beds: [Bed { name: "Head", reach: 1 }],
+    stations: [Station { name: "Pier", reach: 0, is_accessible: false }],
+  }
+}
+
+// What's wrong with a ninth line.
+fn mistake_in(line: Str) -> Text {
+  _ = read_layout("{every_kind}\n{line}") catch Mistake(mistake) {
+    expect mistake.line == 9
+    return mistake.message
+  }
+
+  "nothing"
+}
+
+test "mistakes in names" {
+  expect mistake_in("pond A")
+    == `"pond" should be one of estuary, reach, link, river, source, bed, station`
+  expect mistake_in("estuary salinity=1 decay=1") == "there can only be one estuary line"
+  expect mistake_in("reach sea volume=1") == `a reach can't be named "sea"`
+  expect mistake_in("station Pier reach=Pool access=yes")
+    == `there's already a station "Pier", on line 6`
+  expect mistake_in("bed Long Bank reach=Head") == "a bed has one name, in quotes if it has spaces"
+  expect mistake_in("bed A reach=head") == `there's no reach "head"`
+  expect mistake_in("link Head flow=0 mixing=1")
+    == "a link has two names, in quotes if they have spaces"
+  expect mistake_in("link sea sea flow=0 mixing=1") == `a link can't join "sea" to itself`
+}
+
+test "mistakes in fields" {
+  expect mistake_in("station A reach=Head") == "this station line needs access="
+  expect mistake_in("station A reach=Head access=y") == "access=y should be yes or no"
+  expect mistake_in("reach A volume=1 decai=2") == "decai= isn't a field of reach lines"
+  expect mistake_in("reach A volume=1/2") == "volume=1/2 should be a number from 0 to 1e50"
+}
+
+test "a load has to be a finite number that isn't negative" {
+  load = each("-1", "1/-1", "nan", "inf", "1e999", "2e50", "", "1/", "1/2/3", "1,000")
+  expect mistake_in("source A reach=Head load={load}")
+    == "load={load} should be a number from 0 to 1e50, or two of them as DRY/WET"
+}
+
+test "a flow is never rounded, and only a link's can be negative" {
+  flow = each("-1", "0.0000000001", "9.1e9")
+  message =
+    "{flow} should be a number from 0 to 9e9 with at most 9 decimals, or two of them as DRY/WET"
+  expect mistake_in("river A reach=Head flow={flow}") == "flow={message}"
+  expect mistake_in("link Head Pool flow=-1 mixing={flow}") == "mixing={message}"
+}
+
+expect read_layout("") fails Missing { keyword: "estuary" }
+expect read_layout("estuary salinity=35 decay=0") fails Missing { keyword: "reach" }
