@@ -1,0 +1,41 @@
+// The messages for a file that's refused.
+import ./estuary { Estuary, Imbalance, Isolation, Refusal }
+import ./layout { Flow }
+import ./reader { Missing }
+import ./statement { Mistake }
+
+pub data Refused { messages: List<Text> }
+
+// The size of a surplus or a shortfall, which may be too large for a Flow.
+fn flow_text(units: i128) -> Text {
+  size = if units < 0 { -units } else { units }
+  one: Flow = 1
+  "{size / one.units}.{Int(size % one.units).zero_pad(Flow.places)}".without_trailing_zeros()
+}
+
+fn describe_imbalance(imbalance: Imbalance) -> Text {
+  direction = if imbalance.surplus > 0 { "enters than leaves" } else { "leaves than enters" }
+  "reach \"{imbalance.reach}\" doesn't balance in {imbalance.weather.name} weather: "
+    + "{flow_text(imbalance.surplus)} m³/s more {direction}"
+}
+
+fn describe_isolation(isolation: Isolation) -> Text {
+  "reach \"{isolation.reach}\" has no flow or mixing that leads to the sea "
+    + "in {isolation.weather.name} weather"
+}
+
+pub fn read_estuary(text: Str) -> Estuary {
+  Estuary(reader.read_layout(text)) catch problem {
+    messages: List<Text> = match problem {
+      Mistake(mistake) => ["line {mistake.line}: {mistake.message}"]
+      Missing(missing) => ["the file has no {missing.keyword} line"]
+      Refusal(:unbalanced(imbalances)) => imbalances.map(describe_imbalance)
+      Refusal(:cut_off(isolations)) => isolations.map(describe_isolation)
+    }
+
+    fail Refused { messages }
+  }
+}
+
+expect [i128(1), -500_000_000, 10_000_000_000, 18_000_000_000_000_000_000].map(flow_text).join(" ")
+  == "0.000000001 0.5 10 18000000000"
