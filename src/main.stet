@@ -9,6 +9,7 @@ import ./report
 // estuary, or is - for standard input.
 type Command =
   | reaches(file: cli.FileOrDash)  // show the salinity and runoff in each reach
+  | beds(file: cli.FileOrDash)     // rank the beds, and show each source's share at each
 
 Command is cli.Cli
 
@@ -18,9 +19,20 @@ fn load(file: cli.FileOrDash) -> Estuary {
   problems.read_estuary(text)
 }
 
+// Without this, a file that's missing its beds would be reported as having nothing to worry about.
+fn load_with_beds(file: cli.FileOrDash) -> Estuary {
+  loaded = load(file)
+  if loaded.layout.beds.is_empty() {
+    fail problems.Refused { messages: ["the file has no bed line"] }
+  }
+
+  loaded
+}
+
 fn run(command: Command) -> Text {
   match command {
     :reaches(file) => report.reaches(load(file))
+    :beds(file) => report.beds(load_with_beds(file))
   }
 }
 

@@ -48,6 +48,35 @@ test "reaches shows salinity and runoff" with scenarios {
   })
 }
 
+test "beds ranks the beds and shows each source's share" with scenarios {
+  with_tool(() => {
+    expect run_command("beds fork") == printed("""
+      Runoff per 100 mL, with beds ranked by their worse weather
+
+      Rank  Bed       Dry     Wet
+         1  Inner  100.00  400.00
+         2  Outer   50.00  300.00
+         3  Clean       0       0
+
+      Sources at Inner     Dry    Share     Wet    Share
+      Farm              100.00  100.00%  400.00  100.00%
+
+      Sources at Outer    Dry    Share     Wet   Share
+      Farm              50.00  100.00%  200.00  66.67%
+      Drain                 0    0.00%  100.00  33.33%
+
+      No runoff reaches Clean.
+      """)
+  })
+}
+
+test "a bed has no shares in weather that brings it no runoff" with scenarios {
+  with_tool(() => {
+    expect run_command("beds -", input: fork.replace("864e8/", "0/")).stdout
+      .contains("Farm                0      -  400.00  100.00%")
+  })
+}
+
 test "every reach that doesn't balance is refused by name" with scenarios {
   with_tool(() => {
     expect run_command(
@@ -70,6 +99,8 @@ test "other files that are refused" with scenarios {
 
     expect run_command("reaches -", input: "{fork}\nbed A reach=B")
       == refused([`line 17: there's no reach "B"`])
+    expect run_command("beds -", input: fork.replace("bed ", "# "))
+      == refused(["the file has no bed line"])
     expect run_command("reaches -") == refused(["the file has no estuary line"])
     expect run_command("reaches -", input: [0xff]) == refused(["the file isn't UTF-8 text"])
   })
@@ -102,4 +133,5 @@ test "a damaged file is solved or refused, without a panic" (position: u16, new_
   }
 
   _ = report.reaches(damaged)
+  _ = report.beds(damaged)
 }

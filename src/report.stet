@@ -3,6 +3,8 @@ import printf
 import unicode { Align }
 import ./amount { Amount }
 import ./estuary { Estuary }
+import ./exposure { BedExposure, Percent }
+import ./layout { Source }
 import ./solution
 import ./weather { by_weather }
 
@@ -35,6 +37,48 @@ pub fn reaches(estuary: Estuary) -> Text {
   }
 
   "Salinity, and runoff per 100 mL\n\n{number_table(rows)}"
+}
+
+fn percent(value: Percent) -> Text { "{value}%" }
+
+fn share_text(shares: List<Percent>?, source: Size) -> Text {
+  if shares is some(all) { percent(all[source]) } else { "-" }
+}
+
+// Lists the sources that reach a bed, largest first in the bed's worse weather.
+fn breakdown(bed: BedExposure, sources: [Source]) -> Text {
+  if bed.exposure() == 0.0 { return "No runoff reaches {bed.name}.\n" }
+
+  parts = bed.contributions
+  shares = by_weather(weather => exposure.shares(parts.during(weather)))
+  worse = if bed.total.dry.value > bed.total.wet.value { parts.dry } else { parts.wet }
+  var rows: List<List<Text>> = [["Sources at {bed.name}", "Dry", "Share", "Wet", "Share"]]
+  for at in List.filled_by(sources.size, at => at).sorted_by(at => -worse[at].value) {
+    if parts.dry[at].value == 0.0 and parts.wet[at].value == 0.0 { continue }
+    rows.push([
+      sources[at].name,
+      number(parts.dry[at]),
+      share_text(shares.dry, at),
+      number(parts.wet[at]),
+      share_text(shares.wet, at),
+    ])
+  }
+
+  number_table(rows)
+}
+
+pub fn beds(estuary: Estuary) -> Text {
+  var ranked = exposure.at_beds(estuary)
+  exposure.rank(edit ranked)
+  var rows: List<List<Text>> = [["Rank", "Bed", "Dry", "Wet"]]
+  for at, bed in ranked {
+    rows.push(["{at + 1}", bed.name, number(bed.total.dry), number(bed.total.wet)])
+  }
+
+  var text = "Runoff per 100 mL, with beds ranked by their worse weather\n\n"
+  text.add(unicode.format_table(rows, [:right, :left, :right, :right]))
+  for bed in ranked { text.add("\n{breakdown(bed, estuary.layout.sources)}") }
+  text
 }
 
 expect [0.0, -0.0, 0.00123, 0.01, 230.0, 2e7].map(value => number(Amount(value))).join(" ")
