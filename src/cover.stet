@@ -1,0 +1,125 @@
+// Chooses the few sites that together cover the greatest weight of sources, by branch and bound.
+
+// `sources` are positions in the list of weights, without repeats.
+pub data Site { is_accessible: Bool, sources: List<Size> }
+
+// `is_best` is false if the search ran out of effort before it had ruled out every other choice.
+pub data Choice { sites: List<Size>, is_best: Bool }
+
+pub spec fn is_permitted(chosen: [Size], sites: [Site], allowed: Int) -> Bool {
+  chosen.size <= allowed
+    and (every site in chosen { site < sites.size and sites[site].is_accessible })
+    and every later in 0..chosen.size {
+      every earlier in 0..later { chosen[earlier] != chosen[later] }
+    }
+}
+
+// Some sites that have been chosen, and the rest that may still join them.
+data Branch {
+  chosen: List<Size>,
+  open: List<Size>,
+  covered_weight: Int,
+  uncovered: List<Int>,  // Each source's weight, or 0 once it's covered.
+}
+
+spec fn Branch.is_valid(self, sites: [Site], allowed: Int) -> Bool {
+  is_permitted(@chosen, sites, allowed) and every site in @open {
+    site < sites.size and sites[site].is_accessible and not @chosen.has(site)
+  }
+}
+
+fn Branch.gain(self, site: Site) -> Int { site.sources.sum(source => @uncovered[source]) }
+
+// Returns the weight of the sources that any open site could still cover.
+fn Branch.weight_in_reach(self, sites: [Site]) -> Int {
+  var left = copy @uncovered, weight = 0
+  for site in @open {
+    for source in sites[site].sources { weight += replace(edit left[source], 0) }
+  }
+
+  weight
+}
+
+// Closes `site`, and returns the branch in which it's chosen.
+fn Branch.split(edit self, site: Size, sites: [Site]) -> Branch {
+  var uncovered = copy @uncovered
+  for source in sites[site].sources { uncovered[source] = 0 }
+
+  // A site that adds nothing to this one is useless beside it, and no better in its place.
+  @open.retain(other => other != site and sites[other].sources.any(source => uncovered[source] > 0))
+  covered_weight = @covered_weight + @gain(sites[site])
+  Branch { chosen: @chosen + [site], open: @open, covered_weight, uncovered }
+}
+
+type Search {
+  best: List<Size> = [],
+  best_weight: Int = 0,
+  effort_left: Int,
+  is_complete: Bool = true,
+}
+
+// More weight is better, and then fewer sites.
+fn Search.is_beaten_by(self, weight: Int, site_count: Int) -> Bool {
+  weight > @best_weight or (weight == @best_weight and site_count < @best.size)
+}
+
+// Supposes that the open sites with the largest gains don't overlap at all.
+fn Search.may_be_beaten(self, branch: Branch, sites: [Site], room: Size) -> Bool {
+  gains = branch.open.map(site => branch.gain(sites[site])).sorted_by(gain => -gain)
+  in_reach = branch.weight_in_reach(sites)
+  var gained = 0
+  for at, gain in gains.first_items(room) {
+    gained = min(gained + gain, in_reach)
+    if @is_beaten_by(branch.covered_weight + gained, branch.chosen.size + at + 1) { return true }
+  }
+
+  false
+}
+
+// The site with the largest gain is tried first, so the first choice found is the greedy one.
+fn Search.explore(edit self, take branch: Branch, sites: [Site], allowed: Size) {
+  proved require branch.is_valid(sites, allowed) and is_permitted(@best, sites, allowed)
+  claim is_permitted(@best, sites, allowed)
+
+  if @is_beaten_by(branch.covered_weight, branch.chosen.size) {
+    @best = branch.chosen
+    @best_weight = branch.covered_weight
+  }
+
+  if branch.chosen.size == allowed { return }
+
+  var is_first = true
+  while @may_be_beaten(branch, sites, allowed - branch.chosen.size) {
+    invariant branch.is_valid(sites, allowed) and branch.chosen.size < allowed
+    invariant is_permitted(@best, sites, allowed)
+
+    if @effort_left <= 0 and not is_first {
+      @is_complete = false
+      return
+    }
+
+    is_first = false
+    @effort_left -= branch.uncovered.size + branch.open.sum(site => 1 + sites[site].sources.size)
+    site = branch.open.max_by(site => branch.gain(sites[site]))
+      else panic("a branch that may do better has an open site")
+    @explore(branch.split(site, sites), sites, allowed)
+  }
+}
+
+// A few seconds' work, counted in steps so that the answer is the same on every machine.
+const usual_effort = 200_000_000
+
+// The sites come in order of how much each adds to those before it.
+pub fn choose(sites: [Site], weights: [Size], allowed: Size, effort: Int = usual_effort) -> Choice {
+  claim is_permitted(result.sites, sites, allowed)
+
+  var open = List<Size>()
+  for at, site in sites {
+    if site.is_accessible { open.push(at) }
+  }
+
+  uncovered = weights.map(weight => Int(weight))
+  var search = Search { effort_left: effort }
+  search.explore(Branch { chosen: [], open, covered_weight: 0, uncovered }, sites, allowed)
+  Choice { sites: search.best, is_best: search.is_complete }
+}
