@@ -1,17 +1,34 @@
 // Reads an estuary file, and prints one report on it.
 import cli
 import io
+import ./amount { Amount }
 import ./estuary { Estuary }
+import ./exposure { Percent }
 import ./problems
 import ./report
+import ./sampling { Policy }
 
 // Solves the steady spread of runoff through an estuary, in dry and wet weather. FILE describes the
 // estuary, or is - for standard input.
 type Command =
-  | reaches(file: cli.FileOrDash)  // show the salinity and runoff in each reach
-  | beds(file: cli.FileOrDash)     // rank the beds, and show each source's share at each
+  | reaches(file: cli.FileOrDash)             // show the salinity and runoff in each reach
+  | beds(file: cli.FileOrDash)                // rank the beds, and show each source's share at each
+  | stations(file: cli.FileOrDash, Sampling)  // pick stations that cover the main sources
+
+type Share = Percent where 0 < it <= 100, "must be above 0, and at most 100"
+type Concentration = F64 where it >= 0.0, "can't be negative"
+
+data Sampling {
+  max: Size,                       // the most stations that the lab can visit
+  share: Share = 10,               // the share of a place's runoff that makes a source a main one
+  detection: Concentration = 0.0,  // the least that a source must add to a sample, per 100 mL
+}
 
 Command is cli.Cli
+
+Sampling is cli.Cli {
+  max as "--max N", share as "--share PERCENT", detection as "--detection LEVEL"
+}
 
 fn load(file: cli.FileOrDash) -> Estuary {
   text = io.reader_or_stdin(file.path()).read_all().into_text()
@@ -33,6 +50,10 @@ fn run(command: Command) -> Text {
   match command {
     :reaches(file) => report.reaches(load(file))
     :beds(file) => report.beds(load_with_beds(file))
+    :stations(file, options) => {
+      policy = Policy { main_share: options.share, detection_limit: Amount(options.detection) }
+      report.stations(load_with_beds(file), policy, options.max)
+    }
   }
 }
 

@@ -77,6 +77,65 @@ test "a bed has no shares in weather that brings it no runoff" with scenarios {
   })
 }
 
+test "stations passes over one that's inaccessible, and says what that leaves out" with scenarios {
+  with_tool(() => {
+    expect run_command("stations fork --max 2") == printed("""
+      Chose 1 station of at most 2
+
+      Station  Reach  Covers
+      Weir     Head   Farm
+
+      Main source  Share at all beds  Covered by
+      Farm                    88.24%  Weir
+      Drain                   11.76%  NOT COVERED: only inaccessible stations can pick it out
+      """)
+  })
+}
+
+fn stations_with_boat(options: Str) -> Text {
+  run_command("stations - {options}", input: fork.replace("access=no", "access=yes")).stdout
+}
+
+test "one station is chosen where it does the work of two" with scenarios {
+  with_tool(() => {
+    expect stations_with_boat("--max 2").starts_with("""
+      Chose 1 station of at most 2
+
+      Station  Reach  Covers
+      Buoy     Mouth  Farm, Drain (wet only)
+      """)
+  })
+}
+
+test "the options decide what's main, what's seen and how much is visited" with scenarios {
+  with_tool(() => {
+    expect stations_with_boat("--max 2 --share 33.33").contains("Drain")
+    expect not stations_with_boat("--max 2 --share 33.34").contains("Drain")
+    expect stations_with_boat("--max 2 --detection 99")
+      .contains("Farm (wet only), Drain (wet only)")
+    expect stations_with_boat("--max 2 --detection 101").contains("11.76%  NOT COVERED: no station")
+    expect stations_with_boat("--max 0").count("NOT COVERED: needs more stations") == 2
+    expect run_command("stations - --max 2", input: fork.replace("source ", "# "))
+      == printed("No source supplies 10.00% of the runoff at any bed, so no stations are chosen.")
+  })
+}
+
+test "a station only covers a source in weather in which it's a main one" with scenarios {
+  // Farm is swamped at the only bed in wet weather, and in dry it's too weak to detect at Weir.
+  swamped = fork.replace("bed Inner", "#").replace("0/1728e8", "0/1728e10")
+  with_tool(() => {
+    expect run_command("stations - --max 1", input: swamped).stdout.contains("Farm (dry only)")
+    expect run_command("stations - --max 1 --detection 200", input: swamped).stdout
+      .starts_with("Chose 0 stations")
+  })
+}
+
+test "options that are out of range exit with 2" with scenarios {
+  options =
+    each("", "--max -1", "--max 1 --share 0", "--max 1 --share 101", "--max 1 --detection -1")
+  with_tool(() => { expect run_command("stations fork {options}").exit_code == 2 })
+}
+
 test "every reach that doesn't balance is refused by name" with scenarios {
   with_tool(() => {
     expect run_command(
@@ -134,4 +193,5 @@ test "a damaged file is solved or refused, without a panic" (position: u16, new_
 
   _ = report.reaches(damaged)
   _ = report.beds(damaged)
+  _ = report.stations(damaged, Policy { main_share: 10, detection_limit: amount.zero }, 2)
 }

@@ -4,7 +4,8 @@ import unicode { Align }
 import ./amount { Amount }
 import ./estuary { Estuary }
 import ./exposure { BedExposure, Percent }
-import ./layout { Source }
+import ./layout { Layout, Source }
+import ./sampling { Policy, Sighting, Survey }
 import ./solution
 import ./weather { by_weather }
 
@@ -79,6 +80,62 @@ pub fn beds(estuary: Estuary) -> Text {
   text.add(unicode.format_table(rows, [:right, :left, :right, :right]))
   for bed in ranked { text.add("\n{breakdown(bed, estuary.layout.sources)}") }
   text
+}
+
+fn sighting_text(sighting: Sighting, sources: [Source]) -> Text {
+  name = sources[sighting.source].name
+  if sighting.weathers is [only] { "{name} ({only.name} only)" } else { name }
+}
+
+// Names the chosen stations that cover a source, or says why there are none.
+fn coverage_text(source: Size, chosen: [Size], surveyed: Survey, layout: Layout) -> Text {
+  able = List
+    .filled_by(layout.stations.size, at => at)
+    .filter(at => surveyed.covered[at].any(sighting => sighting.source == source))
+  covering = chosen.filter(at => able.has(at))
+  if not covering.is_empty() {
+    return covering.map(at => layout.stations[at].name).join(", ")
+  }
+
+  if able.is_empty() { return "NOT COVERED: no station can pick it out" }
+  if able.any(at => layout.stations[at].is_accessible) { return "NOT COVERED: needs more stations" }
+  "NOT COVERED: only inaccessible stations can pick it out"
+}
+
+pub fn stations(estuary: Estuary, policy: Policy, max_stations: Size) -> Text {
+  layout = estuary.layout
+  surveyed = sampling.survey(estuary, policy)
+  if surveyed.main_sources.is_empty() {
+    return "No source supplies {percent(policy.main_share)} of the runoff at any bed, "
+      + "so no stations are chosen.\n"
+  }
+
+  choice = sampling.choose_stations(estuary, surveyed, max_stations)
+  var text =
+    "Chose {choice.sites.size.with_noun("station", "stations")} of at most {max_stations}\n"
+  if not choice.is_best {
+    text.add("The search was cut short, so a better choice may exist.\n")
+  }
+
+  var station_rows: List<List<Text>> = [["Station", "Reach", "Covers"]]
+  for at in choice.sites {
+    station = layout.stations[at]
+    covers = surveyed.covered[at].map(sighting => sighting_text(sighting, layout.sources))
+    station_rows.push([station.name, layout.reaches[station.reach].name, covers.join(", ")])
+  }
+
+  if not choice.sites.is_empty() { text.add("\n{unicode.format_table(station_rows, [])}") }
+
+  var source_rows: List<List<Text>> = [["Main source", "Share at all beds", "Covered by"]]
+  for main in surveyed.main_sources {
+    source_rows.push([
+      layout.sources[main.source].name,
+      percent(main.overall_share),
+      coverage_text(main.source, choice.sites, surveyed, layout),
+    ])
+  }
+
+  "{text}\n{unicode.format_table(source_rows, [:left, :right])}"
 }
 
 expect [0.0, -0.0, 0.00123, 0.01, 230.0, 2e7].map(value => number(Amount(value))).join(" ")
