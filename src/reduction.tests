@@ -1,0 +1,78 @@
+import ./weather { ByWeather, by_weather }
+
+fn amounts(values: [F64]) -> List<Amount> { values.map(value => Amount(value)) }
+
+fn bed(dry: [F64], wet: [F64]) -> BedExposure {
+  contributions = ByWeather { dry: amounts(dry), wet: amounts(wet) }
+  total = by_weather(weather => amount.total(contributions.during(weather)))
+  BedExposure { name: "bed", contributions, total }
+}
+
+// The equal cut, and then the targeted ones.
+fn planned(beds: [BedExposure], loads: [F64], limit: F64) -> Text {
+  plans = plan(beds, amounts(loads), Amount(limit))
+  expect plans.is_least
+  "{plans.equal[0]}: {plans.targeted.map(cut => "{cut}").join(" ")}"
+}
+
+test "the source that does the most harm for its load is cut first" {
+  beds = [bed([0.0, 0.0, 0.0], [60.0, 40.0, 0.0])]
+  expect planned(beds, [100.0, 1.0, 5.0], 80.0) == "20.00: 0.00 50.00 0.00"
+  expect planned(beds, [100.0, 1.0, 5.0], 30.0) == "70.00: 50.00 100.00 0.00"
+}
+
+test "a limit of zero stops just the sources that reach a bed" {
+  expect planned([bed([1e-300, 0.0, 0.0], [0.0, 5.0, 0.0])], [1.0, 1.0, 0.0], 0.0)
+    == "100.00: 100.00 100.00 0.00"
+}
+
+test "dry and wet weather both have to meet the limit" {
+  expect planned([bed([20.0, 0.0], [0.0, 40.0])], [1.0, 1.0], 10.0) == "75.00: 50.00 75.00"
+}
+
+expect planned([bed([30.0], [30.0])], [1.0], 20.0) == "33.34: 33.34"
+expect planned([bed([0.1, 0.2], [0.1, 0.2])], [1.0, 1.0], 0.3) == "0.00: 0.00 0.00"
+expect planned([bed([1e12], [1e12])], [1.0], 1.0) == "100.00: 100.00"
+
+test "the check refuses cuts that fall short in either weather, at any bed" {
+  beds = [bed([1.0], [1.0]), each(bed([30.0], [1.0]), bed([1.0], [30.0]))]
+  expect meets_limit(beds, [33.34], Amount(20.0))
+  expect not meets_limit(beds, [33.33], Amount(20.0))
+}
+
+// In exact arithmetic.
+fn is_safe(drawn: [ByWeather<[u16; 4]>], cuts: [Cut], limit: u16) -> Bool {
+  drawn.flat_map(bed => [bed.dry, bed.wet]).all(parts => {
+    [0, 1, 2, 3].sum(at => Int(parts[at]) * (10_000 - cuts[at].units)) <= Int(limit) * 10_000
+  })
+}
+
+test "both plans meet the limit, and no cut could be a hundredth of a percent smaller" (
+  drawn: List<ByWeather<[u16; 4]>>,
+  drawn_loads: [u16; 4],
+  limit: u16,
+) {
+  beds = drawn.map(parts => bed(parts.dry.map(part => F64(part)), parts.wet.map(part => F64(part))))
+  loads = drawn_loads.map(load => Amount(F64(load)))
+  plans = plan(beds, loads, Amount(F64(limit)))
+  expect plans.is_least
+  expect is_safe(drawn, plans.equal, limit) and is_safe(drawn, plans.targeted, limit)
+  expect remaining(loads, plans.targeted).value >= remaining(loads, plans.equal).value
+  if plans.equal[0] > 0 {
+    expect not is_safe(drawn, plans.equal.map(cut => cut - 0.01), limit)
+  }
+
+  for source, cut in plans.targeted {
+    if cut == 0 { continue }
+    var smaller = copy plans.targeted
+    smaller[source] = cut - 0.01
+    expect not is_safe(drawn, smaller, limit)
+  }
+}
+
+test "limits and contributions at the ends of a float's range are met" {
+  part = each(5e-324, 1e-320, 1e-300, 1.0, 1e70)
+  beds = [bed([part, 3.0 * part, 1e-310], [7.0 * part, part, 0.0])]
+  limit = Amount(each(0.0, 5e-324, 1e-320, 1e-300, 1.0, F64.max_value()))
+  expect meets_limit(beds, plan(beds, amounts([1e50, 5e-324, 1.0]), limit).targeted, limit)
+}
