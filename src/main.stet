@@ -14,6 +14,7 @@ type Command =
   | reaches(file: cli.FileOrDash)             // show the salinity and runoff in each reach
   | beds(file: cli.FileOrDash)                // rank the beds, and show each source's share at each
   | stations(file: cli.FileOrDash, Sampling)  // pick stations that cover the main sources
+  | reductions(file: cli.FileOrDash, Target)  // find the cuts in load that meet a limit
 
 type Share = Percent where 0 < it <= 100, "must be above 0, and at most 100"
 type Concentration = F64 where it >= 0.0, "can't be negative"
@@ -24,7 +25,12 @@ data Sampling {
   detection: Concentration = 0.0,  // the least that a source must add to a sample, per 100 mL
 }
 
+data Target {
+  limit: Concentration,  // the most runoff that a bed may have, per 100 mL
+}
+
 Command is cli.Cli
+Target is cli.Cli { limit as "--limit LEVEL" }
 
 Sampling is cli.Cli {
   max as "--max N", share as "--share PERCENT", detection as "--detection LEVEL"
@@ -54,6 +60,7 @@ fn run(command: Command) -> Text {
       policy = Policy { main_share: options.share, detection_limit: Amount(options.detection) }
       report.stations(load_with_beds(file), policy, options.max)
     }
+    :reductions(file, target) => report.reductions(load_with_beds(file), Amount(target.limit))
   }
 }
 

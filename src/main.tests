@@ -130,6 +130,66 @@ test "a station only covers a source in weather in which it's a main one" with s
   })
 }
 
+test "reductions gives an equal and a targeted set of cuts" with scenarios {
+  // Inner needs Farm cut to 100. That leaves 50 at Outer, so Drain's 100 has to be halved.
+  with_tool(() => {
+    expect run_command("reductions fork --limit 100") == printed("""
+      Beds above the limit of 100 per 100 mL: 2 of 3
+      Either set of cuts meets the limit. The targeted one removes the least load.
+
+      Source          Equal cut  Targeted cut
+      Farm               75.00%        75.00%
+      Drain              75.00%        50.00%
+      (all the load)     75.00%        67.86%
+
+      Bed    Weather     Now  After equal  After targeted
+      Inner  dry      100.00        25.00           25.00
+      Inner  wet      400.00       100.00          100.00
+      Outer  dry       50.00        12.50           12.50
+      Outer  wet      300.00        75.00          100.00
+      Clean  dry           0            0               0
+      Clean  wet           0            0               0
+      """)
+  })
+}
+
+test "a bed that's exactly on the limit needs no reduction" with scenarios {
+  with_tool(() => {
+    expect run_command("reductions fork --limit 400")
+      == printed("Beds above the limit of 400 per 100 mL: 0 of 3\nNo reductions are needed.")
+  })
+}
+
+test "the printed cuts meet the limit when they're made in the file" with scenarios {
+  limit = each("14", "43", "230")
+  with_tool(() => {
+    advice = run_command("reductions heron --limit {limit}").stdout.lines()
+    var cut_file = heron.utf8_lossy()
+    for source in problems.read_estuary(cut_file).layout.sources {
+      row = advice.first_where(line => line.starts_with(source.name)) else panic("it has a row")
+      cut = row.words().last()?.trim_suffix("%").to_float() else panic("it ends with a cut")
+      written = cut_file.lines()
+          .first_where(line => line.contains(source.name))
+          ?.words()
+          .first_where(word => word.starts_with("load="))
+        else panic("it has a load")
+      kept = 1.0 - cut / 100.0
+      cut_load = "load={source.load.dry.value * kept}/{source.load.wet.value * kept}"
+      cut_file = cut_file.replace(written, cut_load)
+    }
+
+    expect not advice[0].ends_with("0 of 4")
+    expect run_command("reductions - --limit {limit}", input: cut_file).stdout.contains("0 of 4")
+  })
+}
+
+test "a limit that's missing or isn't a concentration exits with 2" with scenarios {
+  options = each("", "--limit -1", "--limit nan", "--limit 1e999")
+  with_tool(() => {
+    expect run_command("reductions fork {options}").exit_code == 2
+  })
+}
+
 test "options that are out of range exit with 2" with scenarios {
   options =
     each("", "--max -1", "--max 1 --share 0", "--max 1 --share 101", "--max 1 --detection -1")
@@ -193,5 +253,6 @@ test "a damaged file is solved or refused, without a panic" (position: u16, new_
 
   _ = report.reaches(damaged)
   _ = report.beds(damaged)
+  _ = report.reductions(damaged, Amount(43.0))
   _ = report.stations(damaged, Policy { main_share: 10, detection_limit: amount.zero }, 2)
 }

@@ -5,9 +5,10 @@ import ./amount { Amount }
 import ./estuary { Estuary }
 import ./exposure { BedExposure, Percent }
 import ./layout { Layout, Source }
+import ./reduction { Cut, Plans }
 import ./sampling { Policy, Sighting, Survey }
 import ./solution
-import ./weather { by_weather }
+import ./weather { Weather, by_weather }
 
 // A trace is shown with an exponent, so that only an exact zero looks like none at all.
 fn number(amount: Amount) -> Text {
@@ -136,6 +137,65 @@ pub fn stations(estuary: Estuary, policy: Policy, max_stations: Size) -> Text {
   }
 
   "{text}\n{unicode.format_table(source_rows, [:left, :right])}"
+}
+
+fn removed_text(loads: [Amount], cuts: [Cut]) -> Text {
+  kept = reduction.remaining(loads, cuts).over(amount.total(loads))
+  "{(100.0 * (1.0 - kept.value)).to_fixed(2)}%"
+}
+
+fn cuts_table(sources: [Source], plans: Plans) -> Text {
+  var rows: List<List<Text>> = [["Source", "Equal cut", "Targeted cut"]]
+  for at, source in sources {
+    rows.push([source.name, percent(plans.equal[at]), percent(plans.targeted[at])])
+  }
+
+  loads = reduction.loads_of(sources)
+  rows.push([
+    "(all the load)",
+    removed_text(loads, plans.equal),
+    removed_text(loads, plans.targeted),
+  ])
+  number_table(rows)
+}
+
+fn outcome_table(ranked: [BedExposure], plans: Plans) -> Text {
+  var rows: List<List<Text>> = [["Bed", "Weather", "Now", "After equal", "After targeted"]]
+  for bed in ranked {
+    for weather in Weather.all {
+      parts = bed.contributions.during(weather)
+      rows.push([
+        bed.name,
+        weather.name,
+        number(bed.total.during(weather)),
+        number(reduction.remaining(parts, plans.equal)),
+        number(reduction.remaining(parts, plans.targeted)),
+      ])
+    }
+  }
+
+  unicode.format_table(rows, [:left, :left, :right, :right, :right])
+}
+
+pub fn reductions(estuary: Estuary, limit: Amount) -> Text {
+  var ranked = exposure.at_beds(estuary)
+  exposure.rank(edit ranked)
+  over_count = ranked.count(bed => not reduction.is_within(Amount(bed.exposure()), limit))
+  var text = "Beds above the limit of {limit.value} per 100 mL: {over_count} of {ranked.size}\n"
+  if over_count == 0 { return "{text}No reductions are needed.\n" }
+
+  sources = estuary.layout.sources
+  plans = reduction.plan(ranked, reduction.loads_of(sources), limit)
+  text.add("Either set of cuts meets the limit. ")
+  text.add(
+    if plans.is_least {
+      "The targeted one removes the least load.\n"
+    } else {
+      "The targeted one may remove more load than it has to.\n"
+    }
+  )
+
+  "{text}\n{cuts_table(sources, plans)}\n{outcome_table(ranked, plans)}"
 }
 
 expect [0.0, -0.0, 0.00123, 0.01, 230.0, 2e7].map(value => number(Amount(value))).join(" ")
