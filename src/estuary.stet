@@ -106,6 +106,12 @@ fn node_of(place: Place, sea: Int) -> Int {
 
 pub fn Estuary.new(layout: Layout) -> Estuary {
   claim if succeeds { identical(result.layout, layout) }
+  claim if fails Refusal.unbalanced(_) {
+    any reach in 0..layout.reaches.size {
+      net_inflow(layout, reach, :dry) != 0 or net_inflow(layout, reach, :wet) != 0
+    }
+  }
+
   claim every reach in 0..layout.reaches.size {
     if net_inflow(layout, reach, :dry) != 0 or net_inflow(layout, reach, :wet) != 0 {
       fails Refusal.unbalanced(refused)
