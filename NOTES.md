@@ -17,3 +17,24 @@
 5. No bed is ranked below one that's less exposed, and none is left out.
 6. Chosen stations are distinct, accessible and never more numerous than the lab allows.
 7. The reductions, as printed, bring every bed within the limit in both dry and wet weather.
+
+## Other rules that a user would notice
+- Names are case-sensitive, and are unique within their kind. No reach can be named `sea`.
+- A flow or mixing rate has at most nine decimals and is at most 9e9, so that it's exact. Other
+  numbers in the file are at most 1e50, so that nothing overflows.
+- A reach with no way to the sea, even in just one kind of weather, is refused by name, since its
+  salinity has no steady value.
+- A mistake in a line stops the reading there, but all unbalanced or cut-off reaches are listed.
+- Every command but `reaches` refuses a file that has no beds.
+- Several links between the same two places add up.
+- Beds that tie keep their order in the file.
+- Shares are in hundredths of a percent, and spare hundredths go to those that rounding cost most.
+  `--share` is compared with these rounded shares.
+- A bed that no runoff reaches in some weather has no shares in that weather.
+- Dry and wet weather count alike when sources are weighed for stations and loads for cuts.
+- If the search for stations runs out of steps, after a few seconds, it gives the best choice that
+  it has found and says so.
+- A cut is the same in both kinds of weather, and reduces a source's load but not its water.
+- Cuts are in hundredths of a percent, and err on the safe side, so one above 99.99% is 100%. No
+  targeted cut could be a hundredth smaller on its own.
+- A bed on the limit meets it, as does one that's over by less than a billionth of it.
