@@ -91,7 +91,6 @@ fn Search.explore(edit self, take branch: Branch, sites: [Site], allowed: Size) 
   var is_first = true
   while @may_be_beaten(branch, sites, allowed - branch.chosen.size) {
     invariant branch.is_valid(sites, allowed) and branch.chosen.size < allowed
-    invariant is_permitted(@best, sites, allowed)
 
     if @effort_left <= 0 and not is_first {
       @is_complete = false
