@@ -61,7 +61,7 @@ Proved, for every input:
   such reach. One that balances is never refused as unbalanced.
 - Whenever a source contributes at a bed, the shares there total exactly 100%. None is negative, and
   a source that contributes nothing has no share.
-- The ranking has each bed once, and none below a bed with a lower exposure.
+- Ranking never loses or repeats a bed, or puts one below a bed with a lower exposure.
 - Chosen stations are distinct, accessible and no more than the maximum.
 
 Checked on every run of `reductions`:
