@@ -1,37 +1,42 @@
-// Numbers that can't be negative, for concentrations and everything that they're computed from.
-// There's no subtraction, which also means that rounding errors are never magnified by
+// Finite numbers that can't be negative, for concentrations and everything that they're computed
+// from. There's no subtraction, which also means that rounding errors are never magnified by
 // cancellation.
 
 pub type Amount { pub readonly value: F64 }
-  // An overflow can make it infinite or NaN, so ask `is_finite` before reporting one.
-  claim not (@value < 0.0)
+  claim @value >= 0.0 and @value.is_finite()
 
 pub const zero = Amount { value: 0.0 }
 
 pub fn Amount.of(value: F64) -> Amount? {
-  claim (result is not none) == (value >= 0.0)
+  claim (result is not none) == (value >= 0.0 and value.is_finite())
   claim if result is some(amount) { amount.value == value }
 
-  if value >= 0.0 { Amount { value } } else { none }
+  if value >= 0.0 and value.is_finite() { Amount { value } } else { none }
 }
 
-// For a number that the caller knows isn't negative.
+// For a number that the caller knows is finite and isn't negative.
 pub fn Amount.new(value: F64) -> Amount {
-  require value >= 0.0
+  require value >= 0.0, value.is_finite()
 
   Amount { value }
 }
 
-pub fn Amount.is_finite(self) -> Bool { @value.is_finite() }
+// Every step is tested, and not just the answer, since dividing by an infinity would hide it.
+fn without_overflow(value: F64) -> Amount {
+  proved require value >= 0.0
 
-pub fn Amount.plus(self, other: Amount) -> Amount { Amount { value: @value + other.value } }
+  if value > F64.max_value() { panic("the limits on a file's numbers rule out an overflow") }
+  Amount { value }
+}
 
-pub fn Amount.times(self, other: Amount) -> Amount { Amount { value: @value * other.value } }
+pub fn Amount.plus(self, other: Amount) -> Amount { without_overflow(@value + other.value) }
+
+pub fn Amount.times(self, other: Amount) -> Amount { without_overflow(@value * other.value) }
 
 pub fn Amount.over(self, divisor: Amount) -> Amount {
   require divisor.value != 0.0
 
-  Amount { value: @value / divisor.value }
+  without_overflow(@value / divisor.value)
 }
 
 pub fn Amount.add(edit self, other: Amount) { self = @plus(other) }
@@ -42,7 +47,5 @@ pub fn total(amounts: [Amount]) -> Amount {
   sum
 }
 
-expect Amount.of(-1e-300) is none
-expect Amount.of(F64.nan()) is none
+expect Amount.of(each(-1e-300, F64.nan(), F64.infinity())) is none
 expect total([Amount(1.0), Amount(2.0)]).times(Amount(4.0)).over(Amount(8.0)) == Amount(1.5)
-expect not Amount(1e300).times(Amount(1e300)).is_finite()

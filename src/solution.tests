@@ -181,5 +181,5 @@ test "the most extreme numbers that a file can hold give finite results" {
     source Farm reach=A load={each("5e-324", "1e50")}
     """))
 
-  expect (salinities(extreme, :dry) + runoff(extreme, :dry)).all(level => level.is_finite())
+  expect (salinities(extreme, :dry) + runoff(extreme, :dry)).all(level => level.value.is_finite())
 }
