@@ -1,7 +1,6 @@
 // Checks that a layout has a steady state: the water balances, and all of it can reach the sea.
-import graph { Graph }
-import ./amount { Amount }
-import ./layout { Flow, Inflow, Layout, Link, Place }
+import ./drainage { drains }
+import ./layout { Inflow, Layout, Link }
 import ./weather { Weather }
 
 // A layout that has passed the checks. Only these can be solved.
@@ -9,6 +8,7 @@ pub type Estuary { pub readonly layout: Layout }
   claim every reach in 0..@layout.reaches.size {
     net_inflow(@layout, reach, :dry) == 0 and net_inflow(@layout, reach, :wet) == 0
   }
+  claim every reach in 0..@layout.reaches.size { always_drains(@layout, reach) }
 
 // The surplus is what enters less what leaves, in the units of a Flow.
 pub data Imbalance { reach: Text, weather: Weather, surplus: i128 }
@@ -29,6 +29,16 @@ spec fn water_from_link(link: Link, reach: Int, weather: Weather) -> Int {
 spec fn net_inflow(layout: Layout, reach: Int, weather: Weather) -> Int {
   layout.inflows.sum(inflow => water_from_inflow(inflow, reach, weather))
     + layout.links.sum(link => water_from_link(link, reach, weather))
+}
+
+spec fn always_drains(layout: Layout, reach: Size) -> Bool {
+  drains(layout, :dry, :reach(reach)) and drains(layout, :wet, :reach(reach))
+}
+
+spec fn is_cut_off(layout: Layout, named: Isolation) -> Bool {
+  any reach in 0..layout.reaches.size {
+    layout.reaches[reach].name == named.reach and not drains(layout, named.weather, :reach(reach))
+  }
 }
 
 fn surpluses(layout: Layout, weather: Weather) -> List<i128> {
@@ -66,42 +76,22 @@ fn imbalances(layout: Layout, weather: Weather) -> List<Imbalance> {
   found
 }
 
-// Water that moves one way, in m³/s.
-pub data Transfer { from: Place, to: Place, flow: Amount }
-
-// A link's net flow carries the water of the place that it leaves, and its mixing goes both ways.
-pub fn transfers(layout: Layout, weather: Weather) -> List<Transfer> {
-  var found = List<Transfer>()
-  for link in layout.links {
-    flow = F64(link.flow.during(weather))
-    mixing = F64(link.mixing.during(weather))
-    found.push(Transfer { from: link.from, to: link.to, flow: Amount(mixing + max(flow, 0.0)) })
-    found.push(Transfer { from: link.to, to: link.from, flow: Amount(mixing + max(-flow, 0.0)) })
+fn isolations(layout: Layout, weather: Weather) -> List<Isolation> {
+  claim every reach in 0..layout.reaches.size {
+    drains(layout, weather, :reach(reach))
+      or any named in result { named.reach == layout.reaches[reach].name }
   }
 
-  found.filter(transfer => transfer.flow.value > 0.0)
-}
-
-fn isolations(layout: Layout, weather: Weather) -> List<Isolation> {
-  sea = layout.reaches.size
-  edges = transfers(layout, weather)
-    .map(transfer => (node_of(transfer.from, sea), node_of(transfer.to, sea)))
-  water = Graph.from_edges(sea + 1, edges) else panic("links join places in the layout")
-  drains = water.ancestors(List.filled_by(sea + 1, node => node == sea))
+  claim every named in result { is_cut_off(layout, named) }
 
   var found = List<Isolation>()
-  for node, reach in layout.reaches {
-    if not drains[node] { found.push(Isolation { reach: reach.name, weather }) }
+  for reach, is_draining in drainage.draining_reaches(layout, weather) {
+    if not is_draining {
+      found.push(Isolation { reach: layout.reaches[reach].name, weather })
+    }
   }
 
   found
-}
-
-fn node_of(place: Place, sea: Int) -> Int {
-  match place {
-    :reach(reach) => reach
-    :sea => sea
-  }
 }
 
 pub fn Estuary.new(layout: Layout) -> Estuary {
@@ -115,6 +105,18 @@ pub fn Estuary.new(layout: Layout) -> Estuary {
   claim every reach in 0..layout.reaches.size {
     if net_inflow(layout, reach, :dry) != 0 or net_inflow(layout, reach, :wet) != 0 {
       fails Refusal.unbalanced(refused)
+        and any named in refused { named.reach == layout.reaches[reach].name }
+    }
+  }
+
+  // Unless it's refused as unbalanced first, just the reaches that are cut off are named.
+  claim if fails Refusal.cut_off(refused) {
+    every named in refused { is_cut_off(layout, named) } and not refused.is_empty()
+  }
+
+  claim every reach in 0..layout.reaches.size {
+    if not always_drains(layout, reach) and not (fails Refusal.unbalanced(_)) {
+      fails Refusal.cut_off(refused)
         and any named in refused { named.reach == layout.reaches[reach].name }
     }
   }

@@ -1,5 +1,8 @@
-import ./amount { zero }
-import ./layout { Reach }
+import ./amount { Amount, zero }
+import ./drainage { Transfer, transfers }
+import ./helpers { random_file }
+import ./layout { Flow, Place, Reach }
+import ./reader
 import ./weather { ByWeather }
 
 fn flows(dry: Flow, wet: Flow) -> ByWeather<Flow> { ByWeather { dry, wet } }
@@ -52,4 +55,43 @@ test "a reach that dries out of contact with the sea is refused" {
   for edit link in layout.links { link.flow.dry = 0 }
   expect Estuary(layout) fails Refusal.cut_off(refused)
     and refused == [Isolation { reach: "Head", weather: :dry }]
+}
+
+test "water that only goes round in a circle is refused" {
+  var layout = Layout { ..creek(), inflows: [] }
+  layout.links[1].to = :reach(0)
+  expect Estuary(layout) fails Refusal.cut_off(refused) and refused.size == 4
+}
+
+// Follows a reach's water downstream, where the real search goes up from the sea.
+fn dye_reaches_sea(layout: Layout, weather: Weather, reach: Size) -> Bool {
+  var dyed: List<Place> = [:reach(reach)]
+  for _ in layout.reaches {
+    for link in layout.links {
+      flow = link.flow.during(weather)
+      is_mixed = link.mixing.during(weather) != 0
+      if dyed.has(link.from) and (is_mixed or flow > 0) { dyed.push_unique(link.to) }
+      if dyed.has(link.to) and (is_mixed or flow < 0) { dyed.push_unique(link.from) }
+    }
+  }
+
+  dyed.has(:sea)
+}
+
+test "just the reaches from which no dye would reach the sea are refused" (seed: u32) {
+  layout = reader.read_layout(random_file(seed, may_be_cut_off: true))
+  var expected = List<Isolation>()
+  for weather in Weather.all {
+    for at, reach in layout.reaches {
+      if not dye_reaches_sea(layout, weather, at) {
+        expected.push(Isolation { reach: reach.name, weather })
+      }
+    }
+  }
+
+  if expected.is_empty() {
+    expect Estuary(layout) succeeds
+  } else {
+    expect Estuary(layout) fails Refusal.cut_off(refused) and refused == expected
+  }
 }

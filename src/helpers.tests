@@ -1,2 +1,75 @@
+import random { Rng }
+
 // Whether two results agree to nine digits.
 pub fn is_close(a: F64, b: F64) -> Bool { (a - b).abs() <= 1e-9 * max(a.abs(), b.abs()) }
+
+fn one_of(edit rng: Rng, choices: [Str]) -> Text { choices[rng.below(choices.size)] }
+
+fn pair_of(edit rng: Rng, choices: [Str]) -> Text {
+  "{one_of(edit rng, choices)}/{one_of(edit rng, choices)}"
+}
+
+// The links that take a flow through some places in turn. Half are written backward.
+fn route(edit rng: Rng, stops: [Text], dry: Int, wet: Int) -> Text {
+  var text = ""
+  for at in 1..stops.size {
+    (from, to) = (stops[at - 1], stops[at])
+    if from == to { continue }
+    if rng.below(2) == 0 {
+      text.add("link {from} {to} flow={dry}/{wet} mixing=0\n")
+    } else {
+      text.add("link {to} {from} flow={-dry}/{-wet} mixing=0\n")
+    }
+  }
+
+  text
+}
+
+// Rivers, eddies and mixing that always balance. Any of them may stop in one kind of weather.
+fn random_water(edit rng: Rng, reach_count: Int) -> Text {
+  var text = ""
+  for at in 0..rng.below(2 * reach_count + 1) {
+    stops = List.filled_by(1 + rng.below(4), _ => "r{rng.below(reach_count)}")
+    (dry, wet) = (rng.below(4), rng.below(8))
+    is_river = rng.below(3) > 0
+    if is_river { text.add("river w{at} reach={stops[0]} flow={dry}/{wet}\n") }
+    end: Text = if is_river { "sea" } else { stops[0] }
+    text.add(route(edit rng, stops + [end], dry, wet))
+  }
+
+  for _ in 0..rng.below(reach_count + 1) {
+    (from, to) = (rng.below(reach_count), rng.below(reach_count))
+    other: Text = if from == to { "sea" } else { "r{to}" }
+    text.add(
+      "link r{from} {other} flow=0 mixing={pair_of(edit rng, ["0", "1e-9", "2", "30", "9e9"])}\n"
+    )
+  }
+
+  text
+}
+
+// A small estuary file. Its reaches are r0, r1 and so on, and sources, beds and stations are
+// numbered likewise after s, b and t.
+pub fn random_file(seed: u32, may_be_cut_off: Bool = false) -> Text {
+  var rng = random.new(seed)
+  reach_count = 1 + rng.below(7)
+  var text = "estuary salinity=35 decay={pair_of(edit rng, ["0", "0.5", "4"])}\n"
+  for at in 0..reach_count {
+    text.add("reach r{at} volume={one_of(edit rng, ["0", "1e4", "3e5", "2e6"])}\n")
+    if not may_be_cut_off { text.add("link r{at} sea flow=0 mixing=1/3\n") }
+  }
+
+  text.add(random_water(edit rng, reach_count))
+  for at in 0..rng.below(7) {
+    load = pair_of(edit rng, ["0", "1e9", "864e8", "3e11", "7e11", "5e12"])
+    text.add("source s{at} reach=r{rng.below(reach_count)} load={load}\n")
+  }
+
+  for at in 0..1 + rng.below(4) { text.add("bed b{at} reach=r{rng.below(reach_count)}\n") }
+  for at in 0..rng.below(7) {
+    access = one_of(edit rng, ["yes", "yes", "yes", "no"])
+    text.add("station t{at} reach=r{rng.below(reach_count)} access={access}\n")
+  }
+
+  text
+}

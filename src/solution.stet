@@ -1,6 +1,7 @@
 // The tide-averaged balance of salt and runoff, in dry and wet weather.
 import ./amount { Amount, zero }
-import ./estuary { Estuary, transfers }
+import ./drainage { transfers }
+import ./estuary { Estuary }
 import ./layout { Layout, Source }
 import ./transport { Network, Solver }
 import ./weather { ByWeather, Weather, by_weather }

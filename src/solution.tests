@@ -1,4 +1,4 @@
-import ./helpers { is_close }
+import ./helpers { is_close, random_file }
 import ./layout { Flow, Inflow, Link, Place, Reach }
 import ./reader
 
@@ -120,29 +120,29 @@ fn level_at(at: Place, levels: [Amount], at_sea: F64) -> F64 {
   if at is :reach(reach) { levels[reach].value } else { at_sea }
 }
 
-test "salt balances in every reach, and no reach is saltier than the sea" (
-  sketch: Sketch,
-  weather: Weather,
-) {
-  layout = sketch.layout()
+fn expect_salt_balances(layout: Layout, weather: Weather) {
   salt = salinities(Estuary(layout), weather)
-  for id in 0..=5 {
-    (arriving, leaving) = carried(layout, weather, place(id), at => level_at(at, salt, 35.0))
+  for here in List.filled_by(salt.size, id => Place.reach(id)) + [Place.sea] {
+    (arriving, leaving) = carried(layout, weather, here, at => level_at(at, salt, 35.0))
     expect is_close(arriving, leaving)
   }
 
   expect salt.all(level => level.value <= 35.0 + 1e-9)
 }
 
-test "runoff balances in every reach, and all of it decays or goes to sea" (
+test "salt balances in every reach, and no reach is saltier than the sea" (
   sketch: Sketch,
   weather: Weather,
 ) {
-  layout = sketch.layout()
+  expect_salt_balances(sketch.layout(), weather)
+}
+
+fn expect_runoff_balances(layout: Layout, weather: Weather) {
   levels = runoff(Estuary(layout), weather)
   var all_decayed = 0.0
   for id, reach in layout.reaches {
-    (arriving, leaving) = carried(layout, weather, place(id), at => level_at(at, levels, 0.0) * 1e4)
+    (arriving, leaving) =
+      carried(layout, weather, :reach(id), at => level_at(at, levels, 0.0) * 1e4)
     load = layout.sources.filter(it => it.reach == id).sum(it => it.load.during(weather).value)
     decayed = reach.decay.during(weather).value * reach.volume.value * levels[id].value * 1e4
     expect is_close(load + arriving * 86_400.0, decayed + leaving * 86_400.0)
@@ -152,6 +152,21 @@ test "runoff balances in every reach, and all of it decays or goes to sea" (
   (to_sea, _) = carried(layout, weather, :sea, at => level_at(at, levels, 0.0) * 1e4)
   all_loads = layout.sources.sum(source => source.load.during(weather).value)
   expect is_close(all_loads, all_decayed + to_sea * 86_400.0)
+}
+
+test "runoff balances in every reach, and all of it decays or goes to sea" (
+  sketch: Sketch,
+  weather: Weather,
+) {
+  expect_runoff_balances(sketch.layout(), weather)
+}
+
+// In a Sketch the tide mixes every reach with the next. Here there may be just one way out.
+test "any estuary that isn't refused can be solved" (seed: u32, weather: Weather) {
+  layout = reader.read_layout(random_file(seed, may_be_cut_off: true))
+  _ = Estuary(layout) catch :cut_off(_) { return }
+  expect_salt_balances(layout, weather)
+  expect_runoff_balances(layout, weather)
 }
 
 test "a source contributes what it would cause alone, and contributions add up" (
