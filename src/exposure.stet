@@ -35,28 +35,65 @@ pub fn shares(parts: [Amount]) -> List<Percent>? {
   Percent(100).split_by_weights(parts.map(part => weight(part, largest)))
 }
 
-pub data BedExposure { name: Text, contributions: Contributions, total: ByWeather<Amount> }
+pub type BedExposure {
+  pub readonly name: Text,
+  pub readonly contributions: Contributions,
+  pub readonly total: ByWeather<Amount>,
+}
+  claim amount.total(@contributions.dry) returns _
+    and @total.dry == amount.total(@contributions.dry)
+  claim amount.total(@contributions.wet) returns _
+    and @total.wet == amount.total(@contributions.wet)
+
+pub fn BedExposure.new(name: Str, take contributions: Contributions) -> BedExposure {
+  total = by_weather(weather => amount.total(contributions.during(weather)))
+  BedExposure { name, contributions, total }
+}
 
 // A bed is as exposed as it is in its worse weather.
-pub fn BedExposure.exposure(self) -> F64 { max(@total.dry.value, @total.wet.value) }
+pub fn BedExposure.exposure(self) -> F64 {
+  claim result >= @total.dry.value and result >= @total.wet.value
+  claim result == @total.dry.value or result == @total.wet.value
 
+  max(@total.dry.value, @total.wet.value)
+}
+
+// Each of the file's beds, in the file's order, with the runoff in its own reach.
 pub fn at_beds(estuary: Estuary) -> List<BedExposure> {
+  claim result.size == estuary.layout.beds.size
+  claim every at, bed in estuary.layout.beds {
+    result[at].name == bed.name
+      and solution.are_contributions(result[at].contributions, estuary.layout, bed.reach)
+  }
+
   beds = estuary.layout.beds
   var found = List<BedExposure>()
   for at, contributions in take solution.contributions_at(estuary, beds.map(bed => bed.reach)) {
-    total = by_weather(weather => amount.total(contributions.during(weather)))
-    found.push(BedExposure { name: beds[at].name, contributions, total })
+    found.push(BedExposure(beds[at].name, contributions))
   }
 
   found
 }
 
-// Puts the most exposed bed first. Beds that tie keep their order.
-pub fn rank(edit beds: List<BedExposure>) {
-  claim is_permutation(beds, old beds)
-  claim every earlier in 0..beds.size {
-    every later in earlier..beds.size { not (beds[earlier].exposure() < beds[later].exposure()) }
+spec fn is_ranked(beds: [BedExposure]) -> Bool {
+  every earlier in 0..beds.size {
+    every later in earlier..beds.size { beds[earlier].exposure() >= beds[later].exposure() }
   }
+}
+
+// Puts the most exposed bed first. Beds that tie keep their order.
+fn rank(edit beds: List<BedExposure>) {
+  claim is_permutation(beds, old beds)
+  claim is_ranked(beds)
 
   beds.sort_by(bed => -bed.exposure())
+}
+
+pub fn ranked_beds(estuary: Estuary) -> List<BedExposure> {
+  claim at_beds(estuary) returns _ and is_permutation(result, at_beds(estuary))
+  claim is_ranked(result)
+
+  var beds = at_beds(estuary)
+  rank(edit beds)
+  beds
 }

@@ -30,11 +30,10 @@ test "beds are ranked by their worse weather, and ties keep their order" {
     ("c", 9.0, 0.0),
     ("d", 1.0, 9.0),
     ("e", 0.0, 6.0),
-  ].map(((name, dry, wet)) => BedExposure {
-    name,
-    contributions: ByWeather { dry: [Amount(dry)], wet: [Amount(wet)] },
-    total: ByWeather { dry: Amount(dry), wet: Amount(wet) },
-  })
+  ].map(((name, dry, wet)) => BedExposure(name, ByWeather {
+    dry: [Amount(dry)],
+    wet: [Amount(wet)],
+  }))
 
   rank(edit beds)
   expect beds.map(bed => bed.name).join("") == "cdeab"

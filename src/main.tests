@@ -70,6 +70,15 @@ test "beds ranks the beds and shows each source's share" with scenarios {
   })
 }
 
+test "a bed's sources are listed by what they bring in its worse weather" with scenarios {
+  with_tool(() => {
+    expect run_command("beds -", input: fork.replace("0/1728e8", "1728e9/0")).stdout.contains("""
+      Drain             1000.00  95.24%       0    0.00%
+      Farm                50.00   4.76%  200.00  100.00%
+      """)
+  })
+}
+
 test "a bed has no shares in weather that brings it no runoff" with scenarios {
   with_tool(() => {
     expect run_command("beds -", input: fork.replace("864e8/", "0/")).stdout

@@ -3,9 +3,7 @@ import ./weather { ByWeather, by_weather }
 fn amounts(values: [F64]) -> List<Amount> { values.map(value => Amount(value)) }
 
 fn bed(dry: [F64], wet: [F64]) -> BedExposure {
-  contributions = ByWeather { dry: amounts(dry), wet: amounts(wet) }
-  total = by_weather(weather => amount.total(contributions.during(weather)))
-  BedExposure { name: "bed", contributions, total }
+  BedExposure("bed", ByWeather { dry: amounts(dry), wet: amounts(wet) })
 }
 
 // The equal cut, and then the targeted ones.

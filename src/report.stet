@@ -70,8 +70,7 @@ fn breakdown(bed: BedExposure, sources: [Source]) -> Text {
 }
 
 pub fn beds(estuary: Estuary) -> Text {
-  var ranked = exposure.at_beds(estuary)
-  exposure.rank(edit ranked)
+  ranked = exposure.ranked_beds(estuary)
   var rows: List<List<Text>> = [["Rank", "Bed", "Dry", "Wet"]]
   for at, bed in ranked {
     rows.push(["{at + 1}", bed.name, number(bed.total.dry), number(bed.total.wet)])
@@ -178,8 +177,7 @@ fn outcome_table(ranked: [BedExposure], plans: Plans) -> Text {
 }
 
 pub fn reductions(estuary: Estuary, limit: Amount) -> Text {
-  var ranked = exposure.at_beds(estuary)
-  exposure.rank(edit ranked)
+  ranked = exposure.ranked_beds(estuary)
   over_count = ranked.count(bed => not reduction.is_within(Amount(bed.exposure()), limit))
   var text = "Beds above the limit of {limit.value} per 100 mL: {over_count} of {ranked.size}\n"
   if over_count == 0 { return "{text}No reductions are needed.\n" }

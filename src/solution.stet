@@ -55,26 +55,70 @@ fn loads_of(sources: [Source], weather: Weather, reach_count: Size) -> List<Amou
   loads
 }
 
+// The concentration that some sources cause in each reach.
+fn runoff_from(layout: Layout, sources: [Source], weather: Weather) -> List<Amount> {
+  runoff_solver(layout, weather).concentrations(loads_of(sources, weather, layout.reaches.size))
+}
+
 // The concentration of all the runoff together, in each reach.
 pub fn runoff(estuary: Estuary, weather: Weather) -> List<Amount> {
-  layout = estuary.layout
-  runoff_solver(layout, weather)
-    .concentrations(loads_of(layout.sources, weather, layout.reaches.size))
+  runoff_from(estuary.layout, estuary.layout.sources, weather)
 }
 
 // The concentration that each source causes at one place, in the order of the layout's sources.
 pub type Contributions = ByWeather<List<Amount>>
 
+// Whether `part` is what the reach would hold if there were no other source.
+spec fn is_part(part: Amount, layout: Layout, weather: Weather, source: Int, reach: Size) -> Bool {
+  if not (0 <= source < layout.sources.size) { return false }
+  alone = layout.sources[source..source + 1]
+  runoff_from(layout, alone, weather) returns _
+    and runoff_from(layout, alone, weather).get(reach) == part
+}
+
+spec fn are_parts(parts: [Amount], layout: Layout, weather: Weather, reach: Size) -> Bool {
+  parts.size == layout.sources.size
+    and every source, part in parts { is_part(part, layout, weather, source, reach) }
+}
+
+pub spec fn are_contributions(found: Contributions, layout: Layout, reach: Size) -> Bool {
+  are_parts(found.dry, layout, :dry, reach) and are_parts(found.wet, layout, :wet, reach)
+}
+
+fn parts_at(layout: Layout, weather: Weather, reaches: [Size]) -> List<List<Amount>> {
+  claim result.size == reaches.size
+  claim every place, reach in reaches { are_parts(result[place], layout, weather, reach) }
+
+  var found = List.filled(reaches.size, List<Amount>())
+  solver = runoff_solver(layout, weather)
+  for source in 0..layout.sources.size {
+    invariant found.size == reaches.size
+    invariant every place, reach in reaches {
+      found[place].size == source
+        and every done, part in found[place] { is_part(part, layout, weather, done, reach) }
+    }
+
+    loads = loads_of(layout.sources[source..source + 1], weather, layout.reaches.size)
+    levels = solver.concentrations(loads)
+    prove runoff_from(layout, layout.sources[source..source + 1], weather) returns _
+    for place, reach in reaches { found[place].push(levels[reach]) }
+  }
+
+  found
+}
+
 // The balance is linear, so each source is solved alone, and the results add up to `runoff`.
 pub fn contributions_at(estuary: Estuary, reaches: [Size]) -> List<Contributions> {
-  layout = estuary.layout
-  var found = reaches.map(_ => by_weather(_ => List<Amount>()))
-  for weather in Weather.all {
-    solver = runoff_solver(layout, weather)
-    for source in layout.sources.chunks(1) {
-      levels = solver.concentrations(loads_of(source, weather, layout.reaches.size))
-      for place, reach in reaches { found[place].during(weather).push(levels[reach]) }
-    }
+  claim result.size == reaches.size
+  claim every place, reach in reaches { are_contributions(result[place], estuary.layout, reach) }
+
+  var parts = by_weather(weather => parts_at(estuary.layout, weather, reaches))
+  var found = List<Contributions>()
+  for place in 0..reaches.size {
+    found.push(ByWeather {
+      dry: replace(edit parts.dry[place], []),
+      wet: replace(edit parts.wet[place], []),
+    })
   }
 
   found
