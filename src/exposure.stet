@@ -8,14 +8,63 @@ pub type Percent = Decimal(2)
 
 const largest_weight = 1 << 53  // Weights keep all of a float's precision.
 
+// Whether a weight stands for a part's fraction of the largest part, to 15 decimals.
+spec fn is_in_proportion(scaled: Int, part: Amount, largest: Amount) -> Bool {
+  0 <= scaled <= largest_weight
+    and (F64(scaled) / F64(largest_weight) - part.value / largest.value).abs() <= 1e-15
+}
+
 fn weight(part: Amount, largest: Amount) -> Int {
+  proved require part.value <= largest.value
+  claim never panics
   claim result >= 0
   claim (result > 0) == (part.value > 0.0)
+  claim if largest.value > 0.0 { is_in_proportion(result, part, largest) }
 
-  if not (part.value > 0.0) { return 0 }
-  scaled = (part.value / largest.value * F64(largest_weight)).to_int(0, largest_weight)
-    else panic("a part is finite, and no more than the largest")
-  max(scaled, 1)
+  if part.value == 0.0 { return 0 }
+  fraction = part.value / largest.value
+  prove 0.0 <= fraction <= 1.0
+  max(Int(fraction * F64(largest_weight)), 1)
+}
+
+proof fn weights_keep_order(smaller: Amount, larger: Amount, largest: Amount) {
+  require smaller.value <= larger.value <= largest.value
+  claim weight(smaller, largest) <= weight(larger, largest)
+
+  if smaller.value > 0.0 {
+    low = smaller.value / largest.value
+    high = larger.value / largest.value
+    prove 0.0 <= low <= high <= 1.0
+    prove 0.0 <= low * F64(largest_weight) <= high * F64(largest_weight) <= F64(largest_weight)
+  }
+}
+
+// Whole numbers in the same proportions as the parts, so that sharing can be exact.
+fn weights_of(parts: [Amount]) -> List<Int> {
+  claim result.size == parts.size
+  claim every at, part in parts { result[at] >= 0 and (result[at] > 0) == (part.value > 0.0) }
+  claim every largest in parts {
+    if largest.value > 0.0 and parts.all(part => part.value <= largest.value) {
+      every at, part in parts { is_in_proportion(result[at], part, largest) }
+    }
+  }
+
+  claim every at, part in parts {
+    every other_at, other in parts {
+      if part.value >= other.value { result[at] >= result[other_at] }
+    }
+  }
+
+  largest = parts.max_by(part => part.value) else return []
+  prove every smaller in parts {
+    every larger in parts {
+      if smaller.value <= larger.value { weight(smaller, largest) <= weight(larger, largest) }
+    }
+  } by {
+    weights_keep_order(smaller, larger, largest)
+  }
+
+  parts.map(part => weight(part, largest))
 }
 
 // Each part's share of the total, or none if there's nothing to share.
@@ -31,8 +80,24 @@ pub fn shares(parts: [Amount]) -> List<Percent>? {
     }
   }
 
-  largest = try parts.max_by(part => part.value)
-  Percent(100).split_by_weights(parts.map(part => weight(part, largest)))
+  // Each is less than a hundredth of a percent from its exact fraction of the whole.
+  spec weights = weights_of(parts)
+  claim if result is some(found) {
+    every at, share in found {
+      (share.units * weights.sum() - 10_000 * weights[at]).abs() < weights.sum()
+    }
+  }
+
+  // Beyond a spare hundredth, no source is blamed more than one that contributes as much.
+  claim if result is some(found) {
+    every at, part in parts {
+      every other_at, other in parts {
+        if part.value <= other.value { found[at].units <= found[other_at].units + 1 }
+      }
+    }
+  }
+
+  Percent(100).split_by_weights(weights_of(parts))
 }
 
 pub type BedExposure {

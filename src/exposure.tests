@@ -23,6 +23,22 @@ test "a share is within a hundredth of a percent of the true one" (sizes: List<u
   }
 }
 
+test "shares are fair at every scale, and a smaller part never has a larger one" (
+  drawn: List<(u16, u8)>,
+  scale: u16,
+) {
+  parts = drawn.map(
+    ((digits, shift)) => Amount(F64(digits).ldexp(Int(scale) % 2000 + Int(shift) % 20 - 1074))
+  )
+  found = shares(parts) else return
+  for at, part in parts {
+    expect (F64(found[at]) - 100.0 * part.over(amount.total(parts)).value).abs() < 0.01 + 1e-9
+    for other_at, other in parts {
+      if part.value < other.value { expect found[at] <= found[other_at] }
+    }
+  }
+}
+
 test "beds are ranked by their worse weather, and ties keep their order" {
   var beds = [
     ("a", 5.0, 5.0),
