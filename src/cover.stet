@@ -1,4 +1,5 @@
 // Chooses the few sites that together cover the greatest weight of sources, by branch and bound.
+part proofs/cover_bound
 
 // `sources` are positions in the list of weights, without repeats.
 pub data Site { is_accessible: Bool, sources: List<Size> }
@@ -14,12 +15,30 @@ pub spec fn is_permitted(chosen: [Size], sites: [Site], allowed: Int) -> Bool {
     }
 }
 
+spec fn covers(sites: [Site], site: Size, source: Int) -> Bool {
+  site < sites.size and any covered in sites[site].sources { covered == source }
+}
+
+pub spec fn is_covered(source: Int, chosen: [Size], sites: [Site]) -> Bool {
+  any site in chosen { covers(sites, site, source) }
+}
+
+// A source counts once, however many of the chosen sites cover it.
+pub spec fn weight_covered(chosen: [Size], sites: [Site], weights: [Size]) -> Int {
+  claim result >= 0
+
+  last = weights.last() else return 0
+  source = weights.size - 1
+  weight_covered(chosen, sites, weights[..source])
+    + if is_covered(source, chosen, sites) { last } else { 0 }
+}
+
 // Some sites that have been chosen, and the rest that may still join them.
 data Branch {
   chosen: List<Size>,
   open: List<Size>,
   covered_weight: Int,
-  uncovered: List<Int>,  // Each source's weight, or 0 once it's covered.
+  uncovered: List<Size>,  // Each source's weight, or 0 once it's covered.
 }
 
 spec fn Branch.is_valid(self, sites: [Site], allowed: Int) -> Bool {
@@ -28,15 +47,39 @@ spec fn Branch.is_valid(self, sites: [Site], allowed: Int) -> Bool {
   }
 }
 
-fn Branch.gain(self, site: Site) -> Int { site.sources.sum(source => @uncovered[source]) }
+fn Branch.gain(self, site: Site) -> Int {
+  claim result == total_weight(site.sources, @uncovered)
+
+  site.sources.sum(source => Int(@uncovered[source]))
+}
+
+// Marks a site's sources as covered, and returns the weight of those that weren't already.
+fn mark_covered(edit uncovered: List<Size>, site: Site) -> Int {
+  claim uncovered.size == (old uncovered).size
+  claim every source, weight in uncovered {
+    weight == if site.sources.has(source) { 0 } else { (old uncovered)[source] }
+  }
+
+  claim result == (old uncovered).sum() - uncovered.sum()
+
+  var weight = 0
+  for source in site.sources { weight += replace(edit uncovered[source], 0) }
+  weight
+}
 
 // Returns the weight of the sources that any open site could still cover.
 fn Branch.weight_in_reach(self, sites: [Site]) -> Int {
+  claim result == weight_covered(@open, sites, @uncovered)
+
   var left = copy @uncovered, weight = 0
-  for site in @open {
-    for source in sites[site].sources { weight += replace(edit left[source], 0) }
+  for at, site in @open {
+    invariant is_left_by(left, @open[..at], sites, @uncovered)
+    invariant weight == @uncovered.sum() - left.sum()
+
+    weight += mark_covered(edit left, sites[site])
   }
 
+  proof left_and_covered(left, @open, sites, @uncovered)
   weight
 }
 
@@ -59,18 +102,51 @@ type Search {
 }
 
 // More weight is better, and then fewer sites.
+pub spec fn is_better(weight: Int, site_count: Int, other_weight: Int, other_count: Int) -> Bool {
+  weight > other_weight or (weight == other_weight and site_count < other_count)
+}
+
 fn Search.is_beaten_by(self, weight: Int, site_count: Int) -> Bool {
   weight > @best_weight or (weight == @best_weight and site_count < @best.size)
 }
 
 // Supposes that the open sites with the largest gains don't overlap at all.
 fn Search.may_be_beaten(self, branch: Branch, sites: [Site], room: Size) -> Bool {
+  spec is_settled = @withstands(branch, 0, 0)
+  claim if is_settled and result {
+    any site in branch.open { branch.gain_at(site, sites) > 0 }
+  }
+
+  claim if is_settled and not result {
+    every extra: List<Size> {
+      if extra.size <= room and is_among(extra, branch.open) {
+        @withstands(branch, weight_covered(extra, sites, branch.uncovered), extra.size)
+      }
+    }
+  }
+
   gains = branch.open.map(site => branch.gain(sites[site])).sorted_by(gain => -gain)
+  prove are_gains(gains, branch, sites)
   in_reach = branch.weight_in_reach(sites)
   var gained = 0
   for at, gain in gains.first_items(room) {
+    invariant gained == min(gains[..at].sum(), in_reach)
+    invariant gained <= 0 or any site in branch.open { branch.gain_at(site, sites) > 0 }
+    invariant every count in 1..=at {
+      @withstands(branch, min(gains[..count].sum(), in_reach), count)
+    }
+
     gained = min(gained + gain, in_reach)
     if @is_beaten_by(branch.covered_weight + gained, branch.chosen.size + at + 1) { return true }
+  }
+
+  prove every extra: List<Size> {
+    if is_among(extra, branch.open) {
+      weight_covered(extra, sites, branch.uncovered)
+        <= min(gains[..min(extra.size, gains.size)].sum(), in_reach)
+    }
+  } by {
+    within_bound(extra, gains, branch, sites)
   }
 
   false
@@ -117,8 +193,7 @@ pub fn choose(sites: [Site], weights: [Size], allowed: Size, effort: Int = usual
     if site.is_accessible { open.push(at) }
   }
 
-  uncovered = weights.map(weight => Int(weight))
   var search = Search { effort_left: effort }
-  search.explore(Branch { chosen: [], open, covered_weight: 0, uncovered }, sites, allowed)
+  search.explore(Branch { chosen: [], open, covered_weight: 0, uncovered: weights }, sites, allowed)
   Choice { sites: search.best, is_best: search.is_complete }
 }
