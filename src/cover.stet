@@ -1,5 +1,5 @@
 // Chooses the few sites that together cover the greatest weight of sources, by branch and bound.
-part proofs/cover_bound
+part proofs/cover_bound, proofs/cover_search
 
 // `sources` are positions in the list of weights, without repeats.
 pub data Site { is_accessible: Bool, sources: List<Size> }
@@ -33,6 +33,28 @@ pub spec fn weight_covered(chosen: [Size], sites: [Site], weights: [Size]) -> In
     + if is_covered(source, chosen, sites) { last } else { 0 }
 }
 
+// More weight is better, and then fewer sites.
+spec fn is_better(weight: Int, site_count: Int, other_weight: Int, other_count: Int) -> Bool {
+  weight > other_weight or (weight == other_weight and site_count < other_count)
+}
+
+pub spec fn is_unbeaten(chosen: [Size], sites: [Site], weights: [Size], allowed: Int) -> Bool {
+  weight = weight_covered(chosen, sites, weights)
+  every rival: List<Size> {
+    if is_permitted(rival, sites, allowed) {
+      not is_better(weight_covered(rival, sites, weights), rival.size, weight, chosen.size)
+    }
+  }
+}
+
+pub spec fn adds_nothing(site: Size, chosen: [Size], sites: [Site], weights: [Size]) -> Bool {
+  every source, weight in weights {
+    if weight > 0 and covers(sites, site, source) { is_covered(source, chosen, sites) }
+  }
+}
+
+data Problem { sites: [Site], weights: [Size], allowed: Size }
+
 // Some sites that have been chosen, and the rest that may still join them.
 data Branch {
   chosen: List<Size>,
@@ -41,10 +63,14 @@ data Branch {
   uncovered: List<Size>,  // Each source's weight, or 0 once it's covered.
 }
 
-spec fn Branch.is_valid(self, sites: [Site], allowed: Int) -> Bool {
-  is_permitted(@chosen, sites, allowed) and every site in @open {
-    site < sites.size and sites[site].is_accessible and not @chosen.has(site)
-  }
+spec fn Branch.is_valid(self, problem: Problem) -> Bool {
+  sites = problem.sites
+  is_permitted(@chosen, sites, problem.allowed)
+    and @covered_weight == weight_covered(@chosen, sites, problem.weights)
+    and is_left_by(@uncovered, @chosen, sites, problem.weights)
+    and every site in @open {
+      site < sites.size and sites[site].is_accessible and not @chosen.has(site)
+    }
 }
 
 fn Branch.gain(self, site: Site) -> Int {
@@ -84,13 +110,19 @@ fn Branch.weight_in_reach(self, sites: [Site]) -> Int {
 }
 
 // Closes `site`, and returns the branch in which it's chosen.
-fn Branch.split(edit self, site: Size, sites: [Site]) -> Branch {
+fn Branch.split(edit self, site: Size, problem: Problem) -> Branch {
+  proved require @is_valid(problem) and @open.has(site) and @chosen.size < problem.allowed
+  claim @is_valid(problem) and result.is_valid(problem)
+  claim is_split(old self, site, self, result, problem)
+
+  sites = problem.sites
   var uncovered = copy @uncovered
-  for source in sites[site].sources { uncovered[source] = 0 }
+  covered_weight = @covered_weight + mark_covered(edit uncovered, sites[site])
+  proof left_and_covered(@uncovered, @chosen, sites, problem.weights)
+  proof left_and_covered(uncovered, @chosen + [site], sites, problem.weights)
 
   // A site that adds nothing to this one is useless beside it, and no better in its place.
   @open.retain(other => other != site and sites[other].sources.any(source => uncovered[source] > 0))
-  covered_weight = @covered_weight + @gain(sites[site])
   Branch { chosen: @chosen + [site], open: @open, covered_weight, uncovered }
 }
 
@@ -101,9 +133,10 @@ type Search {
   is_complete: Bool = true,
 }
 
-// More weight is better, and then fewer sites.
-pub spec fn is_better(weight: Int, site_count: Int, other_weight: Int, other_count: Int) -> Bool {
-  weight > other_weight or (weight == other_weight and site_count < other_count)
+spec fn Search.is_valid(self, problem: Problem) -> Bool {
+  is_permitted(@best, problem.sites, problem.allowed)
+    and @best_weight == weight_covered(@best, problem.sites, problem.weights)
+    and (@is_complete or @effort_left <= 0)
 }
 
 fn Search.is_beaten_by(self, weight: Int, site_count: Int) -> Bool {
@@ -153,20 +186,39 @@ fn Search.may_be_beaten(self, branch: Branch, sites: [Site], room: Size) -> Bool
 }
 
 // The site with the largest gain is tried first, so the first choice found is the greedy one.
-fn Search.explore(edit self, take branch: Branch, sites: [Site], allowed: Size) {
-  proved require branch.is_valid(sites, allowed) and is_permitted(@best, sites, allowed)
-  claim is_permitted(@best, sites, allowed)
+fn Search.explore(edit self, take branch: Branch, problem: Problem) {
+  proved require branch.is_valid(problem) and @is_valid(problem)
+  claim @is_valid(problem) and @follows(old self) and @withstands(old branch, 0, 0)
+  claim if @is_complete { @rules_out(old branch, problem) }
+  claim if @best != old @best or @best == (old branch).chosen {
+    (old branch).leads_to(@best) and @leaves_no_gap(old branch, problem)
+  }
 
   if @is_beaten_by(branch.covered_weight, branch.chosen.size) {
     @best = branch.chosen
     @best_weight = branch.covered_weight
   }
 
-  if branch.chosen.size == allowed { return }
+  if branch.chosen.size == problem.allowed {
+    proof full_branch_is_ruled_out(self, branch, problem)
+    return
+  }
 
+  sites = problem.sites
+  spec start = branch
+  spec settled = self
   var is_first = true
-  while @may_be_beaten(branch, sites, allowed - branch.chosen.size) {
-    invariant branch.is_valid(sites, allowed) and branch.chosen.size < allowed
+  while @may_be_beaten(branch, sites, problem.allowed - branch.chosen.size) {
+    invariant branch.is_valid(problem) and branch.narrows(start)
+    invariant @is_valid(problem) and @follows(settled)
+    invariant if @is_complete { @rules_out_closed(start, branch, problem) }
+    invariant if is_first {
+      branch.open == start.open and self == settled
+    } else {
+      @best_weight > start.covered_weight
+    }
+
+    invariant if @best != settled.best { start.leads_to(@best) and @leaves_no_gap(start, problem) }
 
     if @effort_left <= 0 and not is_first {
       @is_complete = false
@@ -177,8 +229,23 @@ fn Search.explore(edit self, take branch: Branch, sites: [Site], allowed: Size) 
     @effort_left -= branch.uncovered.size + branch.open.sum(site => 1 + sites[site].sources.size)
     site = branch.open.max_by(site => branch.gain(sites[site]))
       else panic("a branch that may do better has an open site")
-    @explore(branch.split(site, sites), sites, allowed)
+    spec whole = branch
+    spec before = self
+    prove whole.gain_at(site, sites) > 0
+    with_site = branch.split(site, problem)
+    proof gain_adds_weight(whole, site, with_site, problem)
+    spec explored = with_site
+    @explore(with_site, problem)
+    prove if @is_complete { @rules_out_closed(start, branch, problem) } by {
+      closed_sites_are_ruled_out(self, whole, site, branch, explored, problem)
+    }
+
+    prove if @best != before.best { start.leads_to(@best) and @leaves_no_gap(start, problem) } by {
+      new_best_leaves_no_gap(before, self, start, whole, site, branch, explored, problem)
+    }
   }
+
+  proof dropped_branch_is_ruled_out(self, branch, problem)
 }
 
 // A few seconds' work, counted in steps so that the answer is the same on every machine.
@@ -187,13 +254,36 @@ const usual_effort = 200_000_000
 // The sites come in order of how much each adds to those before it.
 pub fn choose(sites: [Site], weights: [Size], allowed: Size, effort: Int = usual_effort) -> Choice {
   claim is_permitted(result.sites, sites, allowed)
+  claim if result.is_best { is_unbeaten(result.sites, sites, weights, allowed) }
+
+  // Even a search that's cut short never leaves room for a site that would cover more.
+  claim if result.sites.size < allowed {
+    every at, site in sites {
+      if site.is_accessible { adds_nothing(at, result.sites, sites, weights) }
+    }
+  }
 
   var open = List<Size>()
   for at, site in sites {
+    invariant every done in 0..at {
+      if sites[done].is_accessible { open.has(done) }
+    }
+
     if site.is_accessible { open.push(at) }
   }
 
+  proof left_and_covered(weights, [], sites, weights)
   var search = Search { effort_left: effort }
-  search.explore(Branch { chosen: [], open, covered_weight: 0, uncovered: weights }, sites, allowed)
+  problem = Problem { sites, weights, allowed }
+  root = Branch { chosen: [], open, covered_weight: 0, uncovered: weights }
+  prove every rival: List<Size> {
+    if is_permitted(rival, sites, allowed) { root.leads_to(rival) }
+  }
+
+  search.explore(root, problem)
+  prove every rival: List<Size> {
+    if search.is_complete and is_permitted(rival, sites, allowed) { search.outdoes(rival, problem) }
+  }
+
   Choice { sites: search.best, is_best: search.is_complete }
 }

@@ -1,3 +1,5 @@
+import random
+
 fn site(take sources: List<Size>) -> Site { Site { is_accessible: true, sources } }
 
 // The widest site is a trap, since the other two cover everything.
@@ -46,4 +48,26 @@ test "no permitted choice covers more, or as much with fewer sites" (
 
   choice = choose(sites, weights, allowed)
   expect choice.is_best and (weight_of(choice.sites, sites, weights), -choice.sites.size) == best
+}
+
+test "a search that's cut short anywhere does as well as the greedy choice" (
+  seed: u32,
+  effort: u8,
+) {
+  var rng = random.new(seed)
+  positions = List.filled_by(10, at => Size(at))
+  sites = positions.map(_ => site(positions.filter(_ => rng.below(4) == 0)))
+  weights = positions.map(at => Size(1024 + (1 << at)))  // No two sets of sources tie.
+  allowed = 1 + rng.below(6)
+
+  chosen = choose(sites, weights, allowed, effort: 2 * Int(effort)).sites
+  var greedy = List<Size>()
+  for _ in 0..allowed {
+    greedy.push(try positions.max_by(at => weight_of(greedy + [at], sites, weights)))
+  }
+
+  expect weight_of(chosen, sites, weights) >= weight_of(greedy, sites, weights)
+  for at in 0..chosen.size {
+    expect weight_of(chosen[..at + 1], sites, weights) > weight_of(chosen[..at], sites, weights)
+  }
 }

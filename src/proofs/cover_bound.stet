@@ -51,7 +51,7 @@ proof fn left_and_covered(left: [Size], chosen: [Size], sites: [Site], weights: 
 }
 
 // Whether `wider` covers all that `chosen` does, apart from sources that weigh nothing.
-pub spec fn covers_as_much(wider: [Size], chosen: [Size], sites: [Site], weights: [Size]) -> Bool {
+spec fn covers_as_much(wider: [Size], chosen: [Size], sites: [Site], weights: [Size]) -> Bool {
   every source, weight in weights {
     if weight > 0 and is_covered(source, chosen, sites) { is_covered(source, wider, sites) }
   }
