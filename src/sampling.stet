@@ -4,7 +4,7 @@ import ./cover { Site }
 import ./estuary { Estuary }
 import ./exposure { BedExposure, Percent }
 import ./solution { Contributions }
-import ./weather { Weather }
+import ./weather { ByWeather, Weather, by_weather }
 
 pub data Policy {
   main_share: Percent,      // A source stands out at a place if it has at least this share there.
@@ -14,34 +14,101 @@ pub data Policy {
 // A source, and the kinds of weather in which something holds of it.
 pub data Sighting { source: Size, weathers: List<Weather> }
 
-// Finds the sources that stand out at a place, among those that `counts` accepts.
-fn standing_out(
-  place: Contributions,
-  main_share: Percent,
-  counts: fn(Size, Weather) -> Bool,
-) -> List<Sighting> {
-  var found = List.filled_by(place.dry.size, source => Sighting { source, weathers: [] })
-  for weather in Weather.all {
-    shares = exposure.shares(place.during(weather)) else continue
-    for source, share in shares {
-      if share >= main_share and counts(source, weather) { found[source].weathers.push(weather) }
-    }
-  }
-
-  found.filter(sighting => not sighting.weathers.is_empty())
+spec fn is_sighted(sightings: [Sighting], source: Int, weather: Weather) -> Bool {
+  any sighting in sightings { sighting.source == source and sighting.weathers.has(weather) }
 }
 
-// For each source, the weather in which it stands out at some bed.
-fn main_weathers(
+spec fn stands_out(source: Int, parts: [Amount], main_share: Percent) -> Bool {
+  exposure.shares(parts) returns _
+    and exposure.shares(parts) is some(shares)
+    and shares.get(source) is some(share)
+    and share >= main_share
+}
+
+spec fn is_main(source: Int, weather: Weather, beds: [BedExposure], main_share: Percent) -> Bool {
+  any bed in beds {
+    stands_out(source, bed.contributions.during(weather), main_share)
+  }
+}
+
+spec fn can_pick_out(source: Int, parts: [Amount], policy: Policy) -> Bool {
+  stands_out(source, parts, policy.main_share)
+    and parts.get(source) is some(part)
+    and part.value >= policy.detection_limit.value
+}
+
+// For each source, whether it has at least that share of a place's runoff.
+fn standing_out(parts: [Amount], main_share: Percent) -> List<Bool> {
+  claim result.size == parts.size
+  claim every source in 0..parts.size { result[source] == stands_out(source, parts, main_share) }
+
+  shares = exposure.shares(parts) else return List.filled(parts.size, false)
+  shares.map(share => share >= main_share)
+}
+
+// For each source, whether it stands out at some bed.
+fn main_during(
+  weather: Weather,
   beds: [BedExposure],
   source_count: Size,
   main_share: Percent,
-) -> List<Set<Weather>> {
-  var found = List.filled(source_count, Set<Weather>())
-  for bed in beds {
-    for sighting in standing_out(bed.contributions, main_share, (_, _) => true) {
-      found[sighting.source].extend(sighting.weathers)
+) -> List<Bool> {
+  claim result.size == source_count
+  claim every source in 0..source_count {
+    result[source] == is_main(source, weather, beds, main_share)
+  }
+
+  var found = List.filled(source_count, false)
+  for at, bed in beds {
+    invariant found.size == source_count
+    invariant every source in 0..source_count {
+      found[source] == is_main(source, weather, beds[..at], main_share)
     }
+
+    here = standing_out(bed.contributions.during(weather), main_share)
+    for source, edit is_found in found { is_found = is_found or here[source] }
+  }
+
+  found
+}
+
+// The main sources that a sample from a place would pick out.
+fn sightings_at(
+  place: Contributions,
+  main: ByWeather<List<Bool>>,
+  policy: Policy,
+) -> List<Sighting> {
+  spec count = place.dry.size
+  proved require place.wet.size == count and main.dry.size == count and main.wet.size == count
+  claim every sighting in result { sighting.source < count and not sighting.weathers.is_empty() }
+  claim every source in 0..count {
+    every weather: Weather {
+      is_sighted(result, source, weather)
+        == (main.during(weather)[source] and can_pick_out(source, place.during(weather), policy))
+    }
+  }
+
+  here = by_weather(weather => standing_out(place.during(weather), policy.main_share))
+  var found = List<Sighting>()
+  for source in 0..place.dry.size {
+    invariant every sighting in found {
+      sighting.source < source and not sighting.weathers.is_empty()
+    }
+
+    invariant every done in 0..source {
+      every weather: Weather {
+        is_sighted(found, done, weather)
+          == (main.during(weather)[done] and can_pick_out(done, place.during(weather), policy))
+      }
+    }
+
+    weathers = Weather.all.filter(weather => {
+      main.during(weather)[source]
+        and here.during(weather)[source]
+        and place.during(weather)[source].value >= policy.detection_limit.value
+    })
+
+    if not weathers.is_empty() { found.push(Sighting { source, weathers }) }
   }
 
   found
@@ -49,6 +116,8 @@ fn main_weathers(
 
 // Each source's share of the runoff at all the beds, in dry and wet weather together.
 fn overall_shares(beds: [BedExposure], source_count: Size) -> List<Percent> {
+  claim result.size == source_count
+
   totals = List.filled_by(source_count, source => {
     amount.total(beds.map(bed => bed.contributions.dry[source].plus(bed.contributions.wet[source])))
   })
@@ -63,23 +132,64 @@ pub data Survey {
   covered: List<List<Sighting>>,   // The main sources that each of the layout's stations covers.
 }
 
-pub fn survey(estuary: Estuary, policy: Policy) -> Survey {
-  layout = estuary.layout
-  beds = exposure.at_beds(estuary)
-  weathers = main_weathers(beds, layout.sources.size, policy.main_share)
-  var main_sources = List<MainSource>()
-  for source, overall_share in overall_shares(beds, layout.sources.size) {
-    if not weathers[source].is_empty() { main_sources.push(MainSource { source, overall_share }) }
+fn at_stations(estuary: Estuary) -> List<Contributions> {
+  claim result.size == estuary.layout.stations.size
+  claim every at, station in estuary.layout.stations {
+    solution.are_contributions(result[at], estuary.layout, station.reach)
   }
 
-  main_sources.sort_by(main => -main.overall_share)
-  places = solution.contributions_at(estuary, layout.stations.map(station => station.reach))
-  covered = places.map(place => standing_out(place, policy.main_share, (source, weather) => {
-    weathers[source].has(weather)
-      and place.during(weather)[source].value >= policy.detection_limit.value
-  }))
+  solution.contributions_at(estuary, estuary.layout.stations.map(station => station.reach))
+}
 
-  Survey { main_sources, covered }
+spec fn is_listed(source: Int, main_sources: [MainSource]) -> Bool {
+  any main in main_sources { main.source == source }
+}
+
+fn list_main(main: ByWeather<List<Bool>>, shares: [Percent]) -> List<MainSource> {
+  proved require main.dry.size == shares.size and main.wet.size == shares.size
+  claim every source in 0..shares.size {
+    is_listed(source, result) == (main.dry[source] or main.wet[source])
+  }
+
+  var found = List<MainSource>()
+  for source, overall_share in shares {
+    if main.dry[source] or main.wet[source] { found.push(MainSource { source, overall_share }) }
+  }
+
+  found.sorted_by(listed => -listed.overall_share)
+}
+
+pub fn survey(estuary: Estuary, policy: Policy) -> Survey {
+  spec all_beds = exposure.at_beds(estuary)
+  claim every source in 0..estuary.layout.sources.size {
+    is_listed(source, result.main_sources)
+      == (is_main(source, :dry, all_beds, policy.main_share)
+        or is_main(source, :wet, all_beds, policy.main_share))
+  }
+
+  // A station covers a source just when it can pick it out, in weather in which it's a main one.
+  claim result.covered.size == estuary.layout.stations.size
+  claim every station, place in at_stations(estuary) {
+    every source in 0..estuary.layout.sources.size {
+      every weather: Weather {
+        is_sighted(result.covered[station], source, weather)
+          == (is_main(source, weather, all_beds, policy.main_share)
+            and can_pick_out(source, place.during(weather), policy))
+      }
+    }
+  }
+
+  claim every sightings in result.covered {
+    every sighting in sightings { not sighting.weathers.is_empty() }
+  }
+
+  source_count = estuary.layout.sources.size
+  beds = exposure.at_beds(estuary)
+  main = by_weather(weather => main_during(weather, beds, source_count, policy.main_share))
+  Survey {
+    main_sources: list_main(main, overall_shares(beds, source_count)),
+    covered: at_stations(estuary).map(place => sightings_at(place, main, policy)),
+  }
 }
 
 // Returns positions in the layout's list of stations.
