@@ -1,5 +1,6 @@
 // These tests read the printed reports of generated estuaries, since the proofs stop before the
 // text.
+import random
 import ./helpers { random_file }
 import ./problems
 
@@ -24,6 +25,8 @@ fn position(name: Str) -> Size {
 fn value_of(cell: Str) -> F64 {
   cell.trim_suffix("%").to_float() else panic("it's a finite number")
 }
+
+fn hundredths(cell: Str) -> Int { Int((value_of(cell) * 100.0).round()) }
 
 // Whether a cell is the value, rounded to the digits that are shown.
 fn shows(cell: Str, value: F64) -> Bool {
@@ -66,7 +69,7 @@ test "each source is printed with its own part and share, and the shares total 1
       continue
     }
 
-    expect rows.sum(row => Int((value_of(row[column + 1]) * 100.0).round())) == 10_000
+    expect rows.sum(row => hundredths(row[column + 1])) == 10_000
     for source, part in parts {
       if part > 0.0 { expect rows.count(row => position(row[0]) == source) == 1 }
     }
@@ -77,4 +80,95 @@ test "each source is printed with its own part and share, and the shares total 1
       expect (value_of(row[column + 1]) - 100.0 * part / parts.sum()).abs() < 0.01 + 1e-9
     }
   }
+}
+
+// A plain model of README.md's rules for stations. Only the rounding of shares is the real code's.
+type StationModel { layout: Layout, policy: Policy }
+
+fn StationModel.prominent(self, reach: Size, least: F64) -> List<(Int, Weather)> {
+  var found = List<(Int, Weather)>()
+  for weather in Weather.all {
+    parts = each_alone(@layout, weather, reach)
+    shares = exposure.shares(parts.map(part => Amount(part))) else continue
+    for source, part in parts {
+      if shares[source] >= @policy.main_share and part >= least { found.push((source, weather)) }
+    }
+  }
+
+  found
+}
+
+fn StationModel.main(self) -> List<(Int, Weather)> {
+  @layout.beds.flat_map(bed => @prominent(bed.reach, 0.0))
+}
+
+// The sources that each station covers.
+fn StationModel.covered(self) -> List<List<Int>> {
+  main = @main()
+  @layout.stations.map(station => {
+    seen = @prominent(station.reach, @policy.detection_limit.value)
+    seen.filter(pair => main.has(pair)).map(((source, _)) => source)
+  })
+}
+
+fn drawn_policy(seed: u32) -> Policy {
+  var rng = random.new(~seed)
+  main_share = Percent([1, 10, 30, 50, 100][rng.below(5)])
+  Policy { main_share, detection_limit: Amount([0.0, 1.0, 100.0][rng.below(3)]) }
+}
+
+test "the main sources are printed largest first, with their shares at all the beds" (seed: u32) {
+  drawn = problems.read_estuary(random_file(seed))
+  model = StationModel { layout: drawn.layout, policy: drawn_policy(seed) }
+  rows = rows_under("Main source", stations(drawn, model.policy, 1))
+  expect rows.map(row => Int(position(row[0]))).sorted()
+    == Set.of(model.main().map(((source, _)) => source)).keys().sorted()
+  expect rows.map(row => -value_of(row[1])).is_sorted()
+
+  all_parts = drawn.layout.beds.flat_map(bed => {
+    Weather.all.map(weather => each_alone(drawn.layout, weather, bed.reach))
+  })
+
+  for row in rows {
+    fraction = all_parts.sum(parts => parts[position(row[0])]) / all_parts.sum(parts => parts.sum())
+    expect (value_of(row[1]) - 100.0 * fraction).abs() < 0.01 + 1e-9
+  }
+}
+
+type Visits = Int where 0 <= it <= 3
+
+test "the printed stations are the best that are allowed, and cover what's said" (
+  seed: u32,
+  visits: Visits,
+) {
+  drawn = problems.read_estuary(random_file(seed))
+  model = StationModel { layout: drawn.layout, policy: drawn_policy(seed) }
+  covered = model.covered()
+  text = stations(drawn, model.policy, visits)
+  main_rows = rows_under("Main source", text)
+  chosen = rows_under("Station", text).map(row => position(row[0]))
+  accessible = List
+    .filled_by(covered.size, at => Size(at))
+    .filter(at => drawn.layout.stations[at].is_accessible)
+  expect chosen.size <= visits and chosen.sorted() == accessible.filter(at => chosen.has(at))
+
+  for row in main_rows {
+    covering = chosen.filter(at => covered[at].has(position(row[0])))
+    if covering.is_empty() {
+      expect row[2] == "NOT"
+    } else {
+      expect row[2..].join(" ") == covering.map(at => "t{at}").join(", ")
+    }
+  }
+
+  for subset in 0..1 << covered.size {
+    rival = accessible.filter(at => (subset >> at) % 2 == 1)
+    if rival.size > visits { continue }
+    expect score(rival, covered, main_rows) <= score(chosen, covered, main_rows)
+  }
+}
+
+fn score(chosen: [Size], covered: [List<Int>], main_rows: [List<Text>]) -> (Int, Int) {
+  watched = main_rows.filter(row => chosen.any(at => covered[at].has(position(row[0]))))
+  (watched.sum(row => max(hundredths(row[1]), 1)), -chosen.size)
 }

@@ -3,6 +3,7 @@ import ./amount { Amount }
 import ./cover { Site }
 import ./estuary { Estuary }
 import ./exposure { BedExposure, Percent }
+import ./layout { Station }
 import ./solution { Contributions }
 import ./weather { ByWeather, Weather, by_weather }
 
@@ -192,6 +193,39 @@ pub fn survey(estuary: Estuary, policy: Policy) -> Survey {
   }
 }
 
+spec fn Survey.covers(self, station: Int, source: Int) -> Bool {
+  @covered.get(station) is some(sightings)
+    and any sighting in sightings { sighting.source == source }
+}
+
+fn Survey.sites(self, stations: [Station]) -> List<Site> {
+  claim result.size == stations.size
+  claim every at, site in result {
+    site.is_accessible == stations[at].is_accessible
+      and every source: Size { site.sources.has(source) == @covers(at, source) }
+  }
+
+  List.filled_by(stations.size, at => Site {
+    is_accessible: stations[at].is_accessible,
+    sources: @covered[at].map(sighting => sighting.source),
+  })
+}
+
+// A main source is worth covering even if its overall share rounds to nothing.
+fn Survey.weights(self, source_count: Size) -> List<Size> {
+  claim result.size == source_count
+  claim every main in @main_sources { main.source < source_count and result[main.source] > 0 }
+  claim every source, weight in result {
+    weight == 0 or any main in @main_sources {
+      main.source == source and weight == max(main.overall_share.units, 1)
+    }
+  }
+
+  var found = List.filled(source_count, Size(0))
+  for main in @main_sources { found[main.source] = max(main.overall_share.units, 1) }
+  found
+}
+
 // Returns positions in the layout's list of stations.
 pub fn choose_stations(estuary: Estuary, surveyed: Survey, max_stations: Size) -> cover.Choice {
   claim result.sites.size <= max_stations
@@ -200,14 +234,26 @@ pub fn choose_stations(estuary: Estuary, surveyed: Survey, max_stations: Size) -
     every earlier in 0..later { result.sites[earlier] != result.sites[later] }
   }
 
-  stations = estuary.layout.stations
-  sites = List.filled_by(stations.size, at => Site {
-    is_accessible: stations[at].is_accessible,
-    sources: surveyed.covered[at].map(sighting => sighting.source),
-  })
+  // While the lab has a visit to spare, no main source that it could watch goes unwatched.
+  claim if result.sites.size < max_stations {
+    every main in surveyed.main_sources {
+      every at, station in estuary.layout.stations {
+        if station.is_accessible and surveyed.covers(at, main.source) {
+          any chosen in result.sites { surveyed.covers(chosen, main.source) }
+        }
+      }
+    }
+  }
 
-  // A main source is worth covering even if its overall share rounds to nothing.
-  var weights = List.filled(estuary.layout.sources.size, Size(0))
-  for main in surveyed.main_sources { weights[main.source] = max(main.overall_share.units, 1) }
-  cover.choose(sites, weights, max_stations)
+  claim if result.is_best {
+    cover.is_unbeaten(
+      result.sites,
+      surveyed.sites(estuary.layout.stations),
+      surveyed.weights(estuary.layout.sources.size),
+      max_stations,
+    )
+  }
+
+  layout = estuary.layout
+  cover.choose(surveyed.sites(layout.stations), surveyed.weights(layout.sources.size), max_stations)
 }
