@@ -1,17 +1,19 @@
 // The cuts in each source's load that bring every bed within a limit, in both kinds of weather.
+part proofs/reduction
+
 import ./amount { Amount, zero }
+import ./excess { Burden, Cut, Excess, is_enough, is_tight, whole }
 import ./exposure { BedExposure, Percent }
 import ./layout { Source }
 import ./packing
-
-pub type Cut = Percent where 0 <= it <= 100
-
-const whole = 10_000  // A complete cut, in a Percent's units.
+import ./weather { Weather }
 
 // Without a tolerance, rounding could call for a cut at a bed that's exactly on the limit.
 const tolerance = 1e-9
 
 pub fn is_within(level: Amount, limit: Amount) -> Bool {
+  claim result == (level.value <= limit.value * 1.000000001)
+
   level.value <= limit.value * (1.0 + tolerance)
 }
 
@@ -26,49 +28,34 @@ pub fn remaining(parts: [Amount], cuts: [Cut]) -> Amount {
   total
 }
 
-pub fn meets_limit(beds: [BedExposure], cuts: [Cut], limit: Amount) -> Bool {
-  beds.all(bed => {
-    is_within(remaining(bed.contributions.dry, cuts), limit)
-      and is_within(remaining(bed.contributions.wet, cuts), limit)
-  })
+spec fn burdens(parts: [Amount], limit: Amount) -> [Burden] {
+  parts.map(part => excess.burden(part, limit))
 }
 
-// Returns the least cut from `low` up that's enough. `high` has to be enough.
-fn least_cut(low: Cut, high: Cut, is_enough: fn(Cut) -> Bool) -> Cut {
-  var from = low.units, to = high.units
-  while from < to {
-    middle = (from + to) / 2
-    if is_enough(Percent.units(middle)) { to = middle } else { from = middle + 1 }
-  }
-
-  Percent.units(to)
-}
-
-// The limit, and the contributions at each bed in each weather in which it's above the limit.
-data Excess { rows: List<List<Amount>>, limit: Amount }
-
-// Lowers each cut toward its goal as far as the limit allows, taking the sources in `order`.
-fn Excess.ease(self, edit cuts: List<Cut>, goals: [Cut], order: [Int]) {
-  // Half the tolerance is left for the rounding in these running totals.
-  ceiling = @limit.value * (1.0 + tolerance / 2.0)
-  var totals = @rows.map(row => remaining(row, cuts).value)
-  for source in order {
-    parts = @rows.map(row => row[source])
-    before = cuts[source]
-    cuts[source] = least_cut(goals[source], before, cut => {
-      for at, part in parts {
-        if totals[at] + added_by_easing(part, before, cut) > ceiling { return false }
-      }
-
-      true
-    })
-
-    for at, part in parts { totals[at] += added_by_easing(part, before, cuts[source]) }
+// Whether these are the contributions at some bed, in weather in which it's above the limit.
+spec fn is_above(parts: [Amount], beds: [BedExposure], limit: Amount) -> Bool {
+  any bed in beds {
+    (not is_within(bed.total.dry, limit) and identical(parts, bed.contributions.dry))
+      or (not is_within(bed.total.wet, limit) and identical(parts, bed.contributions.wet))
   }
 }
 
-fn added_by_easing(part: Amount, before: Cut, after: Cut) -> F64 {
-  after_cut(part, after).value - after_cut(part, before).value
+fn rows_above(beds: [BedExposure], limit: Amount) -> List<List<Amount>> {
+  claim every row in result { is_above(row, beds, limit) }
+  claim every bed in beds {
+    every weather: Weather {
+      is_within(bed.total.during(weather), limit)
+        or any row in result { identical(row, bed.contributions.during(weather)) }
+    }
+  }
+
+  var rows = List<List<Amount>>()
+  for bed in beds {
+    if not is_within(bed.total.dry, limit) { rows.push(bed.contributions.dry) }
+    if not is_within(bed.total.wet, limit) { rows.push(bed.contributions.wet) }
+  }
+
+  rows
 }
 
 // Rounds the cut up, unless it's only above a hundredth of a percent by a rounding error.
@@ -88,33 +75,68 @@ pub data Plans {
   is_least: Bool,       // False if the targeted cuts couldn't be shown to be the least.
 }
 
+spec fn meets_limit(beds: [BedExposure], cuts: [Cut], limit: Amount) -> Bool {
+  every bed in beds {
+    every weather: Weather {
+      is_within(bed.total.during(weather), limit)
+        or is_enough(cuts, burdens(bed.contributions.during(weather), limit))
+    }
+  }
+}
+
+// Whether the source reaches a bed that would be above the limit if its cut were any smaller.
+spec fn is_needed(source: Int, beds: [BedExposure], cuts: [Cut], limit: Amount) -> Bool {
+  any bed in beds {
+    any weather: Weather {
+      parts = bed.contributions.during(weather)
+      not is_within(bed.total.during(weather), limit)
+        and (parts.get(source) else zero).value > 0.0
+        and is_tight(source, cuts, burdens(parts, limit))
+    }
+  }
+}
+
+fn excess_at(beds: [BedExposure], limit: Amount) -> Excess {
+  claim describes(result, beds, limit)
+
+  rows = rows_above(beds, limit)
+  over = Excess { rows: rows.map(row => row.map(part => excess.burden(part, limit))) }
+  prove every at, row in rows { over.rows[at] == burdens(row, limit) }
+  over
+}
+
 pub fn plan(beds: [BedExposure], loads: [Amount], limit: Amount) -> Plans {
-  claim meets_limit(beds, result.equal, limit) and meets_limit(beds, result.targeted, limit)
-
-  equal_cut = least_cut(0, 100, cut => meets_limit(beds, List.filled(loads.size, cut), limit))
-  equal = List.filled(loads.size, equal_cut)
-
-  var rows = List<List<Amount>>()
-  for bed in beds {
-    if not is_within(bed.total.dry, limit) { rows.push(bed.contributions.dry) }
-    if not is_within(bed.total.wet, limit) { rows.push(bed.contributions.wet) }
+  proved require every bed in beds {
+    bed.contributions.dry.size == loads.size and bed.contributions.wet.size == loads.size
   }
 
-  best = packing.solve(rows.map(values_of), limit.value, values_of(loads))
+  claim result.equal.size == loads.size and result.targeted.size == loads.size
+  claim meets_limit(beds, result.equal, limit) and meets_limit(beds, result.targeted, limit)
+
+  // Nobody is asked for a targeted cut, or for its last hundredth, unless some bed needs it.
+  claim every source, cut in result.targeted {
+    cut == 0 or is_needed(source, beds, result.targeted, limit)
+  }
+
+  over = excess_at(beds, limit)
+  equal = over.equal_cuts(loads.size)
+  best = packing.solve(rows_above(beds, limit).map(values_of), limit.value, values_of(loads))
 
   // The linear program only sets goals. Easing toward them from a complete cut can't pass the
   // limit.
-  excess = Excess { rows, limit }
-  largest_first = List.filled_by(loads.size, at => at).sorted_by(at => -loads[at].value)
-  var targeted = List<Cut>.filled(loads.size, 100)
-  excess.ease(edit targeted, best.fractions.map(cut_keeping), largest_first)
+  largest_first = List.filled_by(loads.size, at => Size(at)).sorted_by(at => -loads[at].value)
+  var targeted = over.complete_cuts(loads.size)
+  over.ease(edit targeted, best.fractions.map(cut_keeping), largest_first)
 
   // Rounding up can leave the targeted cuts behind the equal ones. Either way it leaves some room.
   if remaining(loads, targeted).value < remaining(loads, equal).value { targeted = equal }
-  excess.ease(edit targeted, List<Cut>.filled(loads.size, 0), largest_first)
+  over.ease(edit targeted, List<Cut>.filled(loads.size, 0), largest_first)
 
-  if not (meets_limit(beds, equal, limit) and meets_limit(beds, targeted, limit)) {
-    panic("the planned cuts don't meet the limit")
+  prove every source in 0..loads.size { largest_first.has(source) }
+  proof removing_meets_limit(over, beds, equal, limit)
+  proof removing_meets_limit(over, beds, targeted, limit)
+  prove every source, cut in targeted { cut == 0 or is_needed(source, beds, targeted, limit) } by {
+    tight_is_needed(source, over, beds, targeted, limit)
   }
 
   Plans { equal, targeted, is_least: best.is_best }

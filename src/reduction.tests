@@ -1,3 +1,5 @@
+import big { Integer }
+import random
 import ./weather { ByWeather, by_weather }
 
 fn amounts(values: [F64]) -> List<Amount> { values.map(value => Amount(value)) }
@@ -32,10 +34,37 @@ expect planned([bed([30.0], [30.0])], [1.0], 20.0) == "33.34: 33.34"
 expect planned([bed([0.1, 0.2], [0.1, 0.2])], [1.0, 1.0], 0.3) == "0.00: 0.00 0.00"
 expect planned([bed([1e12], [1e12])], [1.0], 1.0) == "100.00: 100.00"
 
+test "a source that reaches no bed isn't cut, even if the others barely meet the limit" {
+  expect planned([bed([200.00000015, 0.0], [0.0, 0.0])], [1e6, 1.0], 100.0) == "50.00: 50.00 0.00"
+}
+
+test "a cut doesn't meet a limit of zero just because what's left rounds to nothing" {
+  expect planned([bed([5e-324], [0.0])], [1.0], each(0.0, -0.0)) == "100.00: 100.00"
+}
+
+// Every float is a whole number of 2^-1200.
+fn exactly(part: Amount) -> Integer {
+  (fraction, exponent) = part.value.frexp()
+  Integer.from_int(Int(fraction.ldexp(53))).shl(1200 - 53 + exponent)
+}
+
+// This rounds nothing, and shares no arithmetic with the plan.
+fn meets_limit_exactly(beds: [BedExposure], cuts: [Cut], limit: Amount) -> Bool {
+  allowed = exactly(limit).mul_int(10_000).mul_int(1_000_000_001)
+  beds.flat_map(bed => [bed.contributions.dry, bed.contributions.wet]).all(parts => {
+    var left = Integer.from_int(0)
+    for at, part in parts {
+      left = left.add(exactly(part).mul_int(10_000 - cuts[at].units))
+    }
+
+    left.mul_int(1_000_000_000).compare(allowed) <= 0
+  })
+}
+
 test "the check refuses cuts that fall short in either weather, at any bed" {
   beds = [bed([1.0], [1.0]), each(bed([30.0], [1.0]), bed([1.0], [30.0]))]
-  expect meets_limit(beds, [33.34], Amount(20.0))
-  expect not meets_limit(beds, [33.33], Amount(20.0))
+  expect meets_limit_exactly(beds, [33.34], Amount(20.0))
+  expect not meets_limit_exactly(beds, [33.33], Amount(20.0))
 }
 
 // In exact arithmetic.
@@ -72,5 +101,33 @@ test "limits and contributions at the ends of a float's range are met" {
   part = each(5e-324, 1e-320, 1e-300, 1.0, 1e70)
   beds = [bed([part, 3.0 * part, 1e-310], [7.0 * part, part, 0.0])]
   limit = Amount(each(0.0, 5e-324, 1e-320, 1e-300, 1.0, F64.max_value()))
-  expect meets_limit(beds, plan(beds, amounts([1e50, 5e-324, 1.0]), limit).targeted, limit)
+  expect meets_limit_exactly(beds, plan(beds, amounts([1e50, 5e-324, 1.0]), limit).targeted, limit)
+}
+
+test "in exact arithmetic, the cuts are just enough for contributions of any size" (seed: u32) {
+  var rng = random.new(seed)
+  scale = [1e-318, 1e-300, 1e-9, 1.0, 230.0, 1e50][rng.below(6)]
+  source_count = 1 + rng.below(6)
+  rows = List.filled_by(2 + 2 * rng.below(3), _ => {
+    List.filled_by(
+      source_count,
+      _ => F64(rng.below(3)) * scale * F64(10).pow(8.0 * rng.float() - 3.5),
+    )
+  })
+
+  beds = rows.chunks(2).map(pair => bed(pair[0], pair[1]))
+  limit = Amount(scale)
+  plans = plan(beds, List.filled_by(source_count, _ => Amount(rng.float())), limit)
+  expect meets_limit_exactly(beds, plans.equal, limit)
+  expect meets_limit_exactly(beds, plans.targeted, limit)
+  if plans.equal[0] > 0 {
+    expect not meets_limit_exactly(beds, plans.equal.map(cut => cut - 0.01), limit)
+  }
+
+  for source, cut in plans.targeted {
+    if cut == 0 { continue }
+    var smaller = copy plans.targeted
+    smaller[source] = cut - 0.01
+    expect not meets_limit_exactly(beds, smaller, limit)
+  }
 }

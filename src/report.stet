@@ -3,9 +3,10 @@ import printf
 import unicode { Align }
 import ./amount { Amount }
 import ./estuary { Estuary }
+import ./excess { Cut }
 import ./exposure { BedExposure, Percent }
 import ./layout { Layout, Source }
-import ./reduction { Cut, Plans }
+import ./reduction { Plans }
 import ./sampling { Policy, Sighting, Survey }
 import ./solution
 import ./weather { Weather, by_weather }

@@ -1,0 +1,190 @@
+// The runoff at the beds that are above a limit, and the cuts that bring it within. It's counted in
+// whole numbers, so no sum is ever rounded.
+part proofs/excess
+
+import ./amount { Amount }
+import ./exposure { Percent }
+
+pub type Cut = Percent where 0 <= it <= 100
+
+pub const whole = 10_000  // A complete cut, in a Percent's units.
+
+// A source's contribution, on a scale on which the limit is `at_limit`.
+pub type Burden = Int where 0 <= it <= overwhelming
+
+const at_limit = 100_000_000_000_000
+
+// Even a cut of 99.99% leaves this at twice the limit, so anything more can count as the same.
+const overwhelming = 2 * whole * at_limit
+
+// The most that `kept` may be: the limit, and a billionth of it for rounding.
+const allowance = (at_limit + at_limit / 1_000_000_000) * whole
+
+// Rounds up, to be on the safe side.
+pub fn burden(part: Amount, limit: Amount) -> Burden {
+  claim never panics
+  claim if part.value == 0.0 { result == 0 }
+  claim if part.value > 0.0 and limit.value == 0.0 { result == overwhelming }
+  spec scaled = min(part.value / limit.value, 20_000.0) * 1e14
+  claim if part.value > 0.0 and limit.value > 0.0 {
+    scaled <= F64(result) <= scaled * (1.0 + 1e-15) + 1.1
+  }
+
+  if part.value == 0.0 { return 0 }
+  if limit.value == 0.0 { return overwhelming }
+  multiple = part.value / limit.value
+  if multiple >= F64(overwhelming / at_limit) { return overwhelming }
+  prove scaled == multiple * F64(at_limit)
+  rounded_up(multiple * F64(at_limit))
+}
+
+fn rounded_up(scaled: F64) -> Burden {
+  require 0.0 <= scaled <= F64(overwhelming)
+  claim never panics
+  claim scaled <= F64(result) <= scaled * (1.0 + 1e-15) + 1.1
+
+  Int(scaled.ceil())
+}
+
+// The total of the burdens that are left after the cuts, times 10,000.
+spec fn kept(row: [Burden], cuts: [Cut]) -> Int {
+  last = min(row.size, cuts.size) - 1
+  if last < 0 { return 0 }
+  kept(row[..last], cuts) + row[last] * (10_000 - cuts[last].units)
+}
+
+// What's kept is at most 1.000000001 of the limit.
+pub spec fn is_enough(cuts: [Cut], row: [Burden]) -> Bool {
+  row.size == cuts.size and kept(row, cuts) <= 1_000_000_001_000_000_000
+}
+
+// Whether a hundredth of a percent less from one source would be too little.
+pub spec fn is_tight(source: Int, cuts: [Cut], row: [Burden]) -> Bool {
+  kept(row, cuts) + (row.get(source) else 0) > 1_000_000_001_000_000_000
+}
+
+fn total_kept(row: [Burden], cuts: [Cut]) -> i128 {
+  claim result == kept(row, cuts)
+
+  var total = i128(0)
+  for source, part in row {
+    invariant source <= cuts.size and total == kept(row[..source], cuts)
+
+    total += i128(part) * (whole - cuts[source].units)
+  }
+
+  total
+}
+
+// A row has each source's burden at one bed, in weather in which that bed is above the limit.
+pub data Excess { rows: List<List<Burden>> }
+
+pub spec fn Excess.is_removed_by(self, cuts: [Cut]) -> Bool {
+  every row in @rows { is_enough(cuts, row) }
+}
+
+pub fn Excess.complete_cuts(self, source_count: Size) -> List<Cut> {
+  proved require every row in @rows { row.size == source_count }
+  claim result.size == source_count and @is_removed_by(result)
+
+  cuts = List<Cut>.filled(source_count, 100)
+  prove every row in @rows { is_enough(cuts, row) } by { kept_by_equal_cuts(row, cuts, 0) }
+  cuts
+}
+
+// The least cut that's enough if every source makes it.
+pub fn Excess.equal_cuts(self, source_count: Size) -> List<Cut> {
+  proved require every row in @rows { row.size == source_count }
+  claim result.size == source_count and @is_removed_by(result)
+  claim every cut in result { cut == result[0] }
+  claim every smaller: List<Cut> {
+    if source_count > 0
+        and smaller.all(cut => cut == smaller[0] and cut < result[0])
+        and smaller.size == source_count {
+      not @is_removed_by(smaller)
+    }
+  }
+
+  var most_kept = whole
+  for at, row in @rows {
+    invariant 0 <= most_kept <= whole
+    invariant every done in @rows[..at] { done.sum() * most_kept <= allowance }
+    invariant most_kept == whole or any worst in @rows { worst.sum() * (most_kept + 1) > allowance }
+
+    total = row.sum(part => i128(part))
+    if total * most_kept > allowance { most_kept = Int(allowance / total) }
+  }
+
+  cuts = List<Cut>.filled(source_count, Percent.units(whole - most_kept))
+  prove every row in @rows { is_enough(cuts, row) } by { kept_by_equal_cuts(row, cuts, most_kept) }
+  prove every smaller: List<Cut> {
+    every row in @rows {
+      if source_count > 0
+          and smaller.size == source_count
+          and smaller.all(cut => cut == smaller[0] and cut < cuts[0]) {
+        kept(row, smaller) >= row.sum() * (most_kept + 1)
+      }
+    }
+  } by {
+    kept_by_equal_cuts(row, smaller, whole - smaller[0].units)
+  }
+
+  cuts
+}
+
+spec fn Excess.has_totals(self, totals: [i128], cuts: [Cut]) -> Bool {
+  totals.size == @rows.size and every at, row in @rows { totals[at] == kept(row, cuts) }
+}
+
+// Lowers one source's cut toward its goal, as far as the limit allows.
+fn Excess.ease_one(self, edit cuts: List<Cut>, edit totals: List<i128>, source: Size, goal: Cut) {
+  require source < cuts.size
+  proved require @is_removed_by(cuts) and @has_totals(totals, cuts)
+  claim @is_removed_by(cuts) and @has_totals(totals, cuts)
+  claim cuts.size == (old cuts).size and cuts == (old cuts).with_item_at(source, cuts[source])
+  claim every at, total in totals { total >= (old totals)[at] }
+  claim cuts[source] <= goal or any row in @rows { is_tight(source, cuts, row) }
+
+  var eased = cuts[source].units - goal.units
+  if eased <= 0 { return }
+
+  spec wanted = eased
+  for at, row in @rows {
+    invariant 0 <= eased <= wanted
+    invariant every done in 0..at { totals[done] + @rows[done][source] * eased <= allowance }
+    invariant eased == wanted
+      or any done in 0..at { totals[done] + @rows[done][source] * (eased + 1) > allowance }
+
+    room = allowance - totals[at]
+    if i128(row[source]) * eased > room { eased = Int(room / row[source]) }
+  }
+
+  cuts[source] = Percent.units(cuts[source].units - eased)
+  prove every row in @rows { kept(row, cuts) == kept(row, old cuts) + row[source] * eased } by {
+    kept_after_easing(row, old cuts, cuts, source, eased)
+  }
+
+  for at, edit total in totals { total += i128(@rows[at][source]) * eased }
+}
+
+// Lowers each cut toward its goal as far as the limit allows, taking the sources in `order`.
+pub fn Excess.ease(self, edit cuts: List<Cut>, goals: [Cut], order: [Size]) {
+  require goals.size == cuts.size
+  proved require @is_removed_by(cuts)
+  claim @is_removed_by(cuts) and cuts.size == goals.size
+  claim every source in order {
+    source < cuts.size
+      and (cuts[source] <= goals[source] or any row in @rows { is_tight(source, cuts, row) })
+  }
+
+  var totals = @rows.map(row => total_kept(row, cuts))
+  for at, source in order {
+    invariant @is_removed_by(cuts) and @has_totals(totals, cuts) and cuts.size == goals.size
+    invariant every done in order[..at] {
+      done < cuts.size
+        and (cuts[done] <= goals[done] or any row in @rows { is_tight(done, cuts, row) })
+    }
+
+    @ease_one(edit cuts, edit totals, source, goals[source])
+  }
+}
