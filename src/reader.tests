@@ -76,5 +76,11 @@ test "a flow is never rounded, and only a link's can be negative" {
   expect mistake_in("link Head Pool flow=-1 mixing={flow}") == "mixing={message}"
 }
 
+test "a link's flow is limited in both directions" {
+  flow = each("9000000000.000000001", "-9000000000.000000001")
+  expect mistake_in("link Head Pool flow={flow} mixing=0").starts_with("flow={flow} should be")
+  expect mistake_in("link Head Pool flow=9e9/-9e9 mixing=0") == "nothing"
+}
+
 expect read_layout("") fails Missing { keyword: "estuary" }
 expect read_layout("estuary salinity=35 decay=0") fails Missing { keyword: "reach" }

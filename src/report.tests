@@ -2,7 +2,9 @@
 // text.
 import random
 import ./helpers { random_file }
+import ./layout { Flow, Link, Place }
 import ./problems
+import ./reader
 
 // The words of each row in the table whose heading begins so, or no rows if there's no such table.
 fn rows_under(heading: Str, text: Str) -> List<List<Text>> {
@@ -39,6 +41,18 @@ fn each_alone(layout: Layout, weather: Weather, reach: Size) -> List<F64> {
   layout.sources.map(source => {
     solution.runoff(Estuary(Layout { ..layout, sources: [source] }), weather)[reach].value
   })
+}
+
+test "every reach is printed with its own salinity and runoff" (seed: u32) {
+  drawn = problems.read_estuary(random_file(seed))
+  rows = rows_under("Reach", reaches(drawn))
+  expect rows.map(row => row[0]) == drawn.layout.reaches.map(reach => reach.name)
+  for at, row in rows {
+    for column, weather in Weather.all {
+      expect shows(row[1 + column], solution.salinities(drawn, weather)[at].value)
+      expect shows(row[3 + column], solution.runoff(drawn, weather)[at].value)
+    }
+  }
 }
 
 test "every bed is listed once, in order, with the runoff of its own reach" (seed: u32) {
@@ -171,4 +185,61 @@ test "the printed stations are the best that are allowed, and cover what's said"
 fn score(chosen: [Size], covered: [List<Int>], main_rows: [List<Text>]) -> (Int, Int) {
   watched = main_rows.filter(row => chosen.any(at => covered[at].has(position(row[0]))))
   (watched.sum(row => max(hundredths(row[1]), 1)), -chosen.size)
+}
+
+test "with the printed cuts made and the estuary solved again, every bed is within the limit" (
+  seed: u32,
+  limit: u8,
+  is_targeted: Bool,
+) {
+  drawn = problems.read_estuary(random_file(seed))
+  text = reductions(drawn, Amount(F64(limit)))
+  column = if is_targeted { 2 } else { 1 }
+  var reduced = copy drawn.layout
+  for row in rows_under("Source", text).first_items(reduced.sources.size) {
+    edit source = reduced.sources[position(row[0])]
+    kept = Amount(F64(10_000 - hundredths(row[column])) / 10_000.0)
+    source.load = by_weather(weather => source.load.during(weather).times(kept))
+  }
+
+  after = by_weather(weather => solution.runoff(Estuary(reduced), weather))
+  for bed in reduced.beds {
+    expect max(after.dry[bed.reach].value, after.wet[bed.reach].value) <= F64(limit) * 1.000000001
+  }
+
+  for row in rows_under("Bed ", text) {
+    weather = try Weather.from_name(row[1])
+    expect shows(row[2 + column], after.during(weather)[reduced.beds[position(row[0])].reach].value)
+  }
+}
+
+fn extreme(edit rng: random.Rng) -> Amount {
+  Amount([0.0, 5e-324, 1e-310, 1.0, 1e50][rng.below(5)])
+}
+
+test "no report overflows on the most extreme numbers that a file can hold" (seed: u32) {
+  var rng = random.new(~seed)
+  var layout = reader.read_layout(random_file(seed, may_be_cut_off: true))
+  layout.sea_salinity = extreme(edit rng)
+  for edit source in layout.sources { source.load = by_weather(_ => extreme(edit rng)) }
+  for at, edit reach in layout.reaches {
+    reach.volume = extreme(edit rng)
+    reach.decay = by_weather(_ => extreme(edit rng))
+    trickle = by_weather(_ => Flow.units(1))
+    to = if at == 0 { Place.sea } else { Place.reach(at - 1) }
+    layout.links.push(Link {
+      from: :reach(at),
+      to,
+      flow: by_weather(_ => Flow(0)),
+      mixing: trickle,
+    })
+  }
+
+  drawn = Estuary(layout)
+  text = reaches(drawn)
+    + beds(drawn)
+    + stations(drawn, drawn_policy(seed), 2)
+    + reductions(drawn, extreme(edit rng))
+  expect not text.lower_ascii().contains("nan") and not text.lower_ascii().contains("inf")
+  expect text.words().all(word => word == "-" or not word.starts_with("-"))
 }
