@@ -41,6 +41,11 @@ pub fn Amount.over(self, divisor: Amount) -> Amount {
 
 pub fn Amount.add(edit self, other: Amount) { self = @plus(other) }
 
+// For inner loops. It only tests once, since a product that overflows makes the sum do so too.
+pub fn Amount.add_product(edit self, a: Amount, b: Amount) {
+  self = without_overflow(@value + a.value * b.value)
+}
+
 pub fn total(amounts: [Amount]) -> Amount {
   var sum = zero
   for amount in amounts { sum.add(amount) }

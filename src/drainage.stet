@@ -104,6 +104,8 @@ fn search(node_count: Size, edges: [(Int, Int)]) -> List<u32> {
   }
 
   joined = Graph.from_edges(node_count, edges) else panic("links join places in the layout")
+
+  // allow(slow-guard): it loops over just the one start.
   joined.reachable([0])
 }
 

@@ -46,13 +46,17 @@ fn Network.remove(edit self, cell: Size) -> Removal {
     received_fraction: trade.received.over(outflow),
   })
 
-  for sender, trade in trades {
-    _ = @cells[sender].trades.swap_remove(cell)
-    @add_loss(sender, trade.received.times(loss.over(outflow)))
-    for next in neighbors {
-      if next.cell != sender {
-        @add_flow(sender, next.cell, trade.received.times(next.sent_fraction))
-      }
+  // Each neighbor records both directions of its new trades, which takes one lookup and not two.
+  inflows = trades.map((_, trade) => trade.received)
+  for at, neighbor in neighbors {
+    edit kept = @cells[neighbor.cell]
+    _ = kept.trades.swap_remove(cell)
+    kept.loss.add_product(inflows[at], loss.over(outflow))
+    for other_at, other in neighbors {
+      if other_at == at { continue }
+      edit trade = kept.trades.get_or_insert(other.cell, Trade {})
+      trade.sent.add_product(inflows[at], other.sent_fraction)
+      trade.received.add_product(inflows[other_at], neighbor.sent_fraction)
     }
   }
 
@@ -92,14 +96,14 @@ pub fn Solver.concentrations(self, take loads: List<Amount>) -> List<Amount> {
 
   for removal in @removals {
     load = loads[removal.cell]
-    for next in removal.neighbors { loads[next.cell].add(load.times(next.sent_fraction)) }
+    for next in removal.neighbors { loads[next.cell].add_product(load, next.sent_fraction) }
   }
 
   var found = List.filled(loads.size, zero)
   for removal in reverse @removals {
     var level = loads[removal.cell].over(removal.outflow)
     for sender in removal.neighbors {
-      level.add(found[sender.cell].times(sender.received_fraction))
+      level.add_product(found[sender.cell], sender.received_fraction)
     }
 
     found[removal.cell] = level
