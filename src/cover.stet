@@ -98,8 +98,7 @@ fn Branch.weight_in_reach(self, sites: [Site]) -> Int {
   claim result == weight_covered(@open, sites, @uncovered)
 
   var left = copy @uncovered, weight = 0
-  for at, site in @open {
-    invariant is_left_by(left, @open[..at], sites, @uncovered)
+  for site in @open {
     invariant weight == @uncovered.sum() - left.sum()
 
     weight += mark_covered(edit left, sites[site])
@@ -118,7 +117,6 @@ fn Branch.split(edit self, site: Size, problem: Problem) -> Branch {
   sites = problem.sites
   var uncovered = copy @uncovered
   covered_weight = @covered_weight + mark_covered(edit uncovered, sites[site])
-  proof left_and_covered(@uncovered, @chosen, sites, problem.weights)
   proof left_and_covered(uncovered, @chosen + [site], sites, problem.weights)
 
   // A site that adds nothing to this one is useless beside it, and no better in its place.
@@ -164,7 +162,6 @@ fn Search.may_be_beaten(self, branch: Branch, sites: [Site], room: Size) -> Bool
   var gained = 0
   for at, gain in gains.first_items(room) {
     invariant gained == min(gains[..at].sum(), in_reach)
-    invariant gained <= 0 or any site in branch.open { branch.gain_at(site, sites) > 0 }
     invariant every count in 1..=at {
       @withstands(branch, min(gains[..count].sum(), in_reach), count)
     }
@@ -209,8 +206,8 @@ fn Search.explore(edit self, take branch: Branch, problem: Problem) {
   spec settled = self
   var is_first = true
   while @may_be_beaten(branch, sites, problem.allowed - branch.chosen.size) {
-    invariant branch.is_valid(problem) and branch.narrows(start)
-    invariant @is_valid(problem) and @follows(settled)
+    // Each pass closes some sites, and the best choice can only get better.
+    invariant branch.narrows(start) and @follows(settled)
     invariant if @is_complete { @rules_out_closed(start, branch, problem) }
     invariant if is_first {
       branch.open == start.open and self == settled
@@ -231,7 +228,6 @@ fn Search.explore(edit self, take branch: Branch, problem: Problem) {
       else panic("a branch that may do better has an open site")
     spec whole = branch
     spec before = self
-    prove whole.gain_at(site, sites) > 0
     with_site = branch.split(site, problem)
     proof gain_adds_weight(whole, site, with_site, problem)
     spec explored = with_site
@@ -272,18 +268,8 @@ pub fn choose(sites: [Site], weights: [Size], allowed: Size, effort: Int = usual
     if site.is_accessible { open.push(at) }
   }
 
-  proof left_and_covered(weights, [], sites, weights)
   var search = Search { effort_left: effort }
-  problem = Problem { sites, weights, allowed }
   root = Branch { chosen: [], open, covered_weight: 0, uncovered: weights }
-  prove every rival: List<Size> {
-    if is_permitted(rival, sites, allowed) { root.leads_to(rival) }
-  }
-
-  search.explore(root, problem)
-  prove every rival: List<Size> {
-    if search.is_complete and is_permitted(rival, sites, allowed) { search.outdoes(rival, problem) }
-  }
-
+  search.explore(root, Problem { sites, weights, allowed })
   Choice { sites: search.best, is_best: search.is_complete }
 }

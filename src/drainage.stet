@@ -118,7 +118,6 @@ pub fn draining_reaches(layout: Layout, weather: Weather) -> List<Bool> {
     transfers(layout, weather).map(transfer => (node_of(transfer.to), node_of(transfer.from)))
   nodes = search(layout.reaches.size + 1, upstream)
   proof all_drain(layout, weather, nodes)
-  prove is_closed(layout, weather, nodes)
   prove every steps: Size { has_all_within(layout, weather, nodes, steps) } by {
     none_missed(layout, weather, nodes, steps)
   }

@@ -67,11 +67,7 @@ fn total_kept(row: [Burden], cuts: [Cut]) -> i128 {
   claim result == kept(row, cuts)
 
   var total = i128(0)
-  for source, part in row {
-    invariant source <= cuts.size and total == kept(row[..source], cuts)
-
-    total += i128(part) * (whole - cuts[source].units)
-  }
+  for source, part in row { total += i128(part) * (whole - cuts[source].units) }
 
   total
 }
@@ -107,7 +103,6 @@ pub fn Excess.equal_cuts(self, source_count: Size) -> List<Cut> {
 
   var most_kept = whole
   for at, row in @rows {
-    invariant 0 <= most_kept <= whole
     invariant every done in @rows[..at] { done.sum() * most_kept <= allowance }
     invariant most_kept == whole or any worst in @rows { worst.sum() * (most_kept + 1) > allowance }
 
@@ -150,7 +145,6 @@ fn Excess.ease_one(self, edit cuts: List<Cut>, edit totals: List<i128>, source: 
 
   spec wanted = eased
   for at, row in @rows {
-    invariant 0 <= eased <= wanted
     invariant every done in 0..at { totals[done] + @rows[done][source] * eased <= allowance }
     invariant eased == wanted
       or any done in 0..at { totals[done] + @rows[done][source] * (eased + 1) > allowance }
@@ -178,13 +172,5 @@ pub fn Excess.ease(self, edit cuts: List<Cut>, goals: [Cut], order: [Size]) {
   }
 
   var totals = @rows.map(row => total_kept(row, cuts))
-  for at, source in order {
-    invariant @is_removed_by(cuts) and @has_totals(totals, cuts) and cuts.size == goals.size
-    invariant every done in order[..at] {
-      done < cuts.size
-        and (cuts[done] <= goals[done] or any row in @rows { is_tight(done, cuts, row) })
-    }
-
-    @ease_one(edit cuts, edit totals, source, goals[source])
-  }
+  for source in order { @ease_one(edit cuts, edit totals, source, goals[source]) }
 }

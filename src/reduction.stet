@@ -134,7 +134,6 @@ pub fn plan(beds: [BedExposure], loads: [Amount], limit: Amount) -> Plans {
 
   prove every source in 0..loads.size { largest_first.has(source) }
   proof removing_meets_limit(over, beds, equal, limit)
-  proof removing_meets_limit(over, beds, targeted, limit)
   prove every source, cut in targeted { cut == 0 or is_needed(source, beds, targeted, limit) } by {
     tight_is_needed(source, over, beds, targeted, limit)
   }

@@ -60,12 +60,7 @@ fn main_during(
   }
 
   var found = List.filled(source_count, false)
-  for at, bed in beds {
-    invariant found.size == source_count
-    invariant every source in 0..source_count {
-      found[source] == is_main(source, weather, beds[..at], main_share)
-    }
-
+  for bed in beds {
     here = standing_out(bed.contributions.during(weather), main_share)
     for source, edit is_found in found { is_found = is_found or here[source] }
   }

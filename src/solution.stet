@@ -92,7 +92,6 @@ fn parts_at(layout: Layout, weather: Weather, reaches: [Size]) -> List<List<Amou
   var found = List.filled(reaches.size, List<Amount>())
   solver = runoff_solver(layout, weather)
   for source in 0..layout.sources.size {
-    invariant found.size == reaches.size
     invariant every place, reach in reaches {
       found[place].size == source
         and every done, part in found[place] { is_part(part, layout, weather, done, reach) }

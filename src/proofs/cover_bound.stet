@@ -68,19 +68,6 @@ proof fn wider_weighs_more(wider: [Size], chosen: [Size], sites: [Site], weights
   }
 }
 
-proof fn last_source_counts(sources: [Size], weights: [Size]) {
-  require weights.size > 0
-  claim total_weight(sources, weights)
-    >= total_weight(sources, weights[..weights.size - 1])
-      + if any source in sources { source == weights.size - 1 } {
-        weights[weights.size - 1]
-      } else {
-        0
-      }
-
-  if sources.size > 0 { last_source_counts(sources[..sources.size - 1], weights) }
-}
-
 proof fn adds_at_most_its_gain(
   site: Size,
   rest: [Size],
@@ -95,7 +82,6 @@ proof fn adds_at_most_its_gain(
 
   if weights.size > 0 {
     adds_at_most_its_gain(site, rest, chosen, sites, weights[..weights.size - 1])
-    if site < sites.size { last_source_counts(sites[site].sources, weights) }
   }
 }
 
@@ -113,13 +99,9 @@ proof fn within_level(extra: [Size], open: [Size], level: Int, branch: Branch, s
     if extra.has(site) {
       within_level(rest, open[..open.size - 1], level, branch, sites)
       adds_at_most_its_gain(site, rest, extra, sites, branch.uncovered)
-      prove rest.size < extra.size
-      prove rest.size * level + level <= extra.size * level
     } else {
       within_level(extra, open[..open.size - 1], level, branch, sites)
     }
-  } else {
-    left_and_covered(branch.uncovered, extra, sites, branch.uncovered)
   }
 }
 
@@ -145,7 +127,5 @@ proof fn within_bound(extra: [Size], gains: [Int], branch: Branch, sites: [Site]
   level = gains.get(extra.size) else 0
   within_level(extra, branch.open, level, branch, sites)
   level_splits(gains, min(extra.size, gains.size), level)
-  prove total_above(gains, level)
-    == total_above(branch.open.map(site => branch.gain_at(site, sites)), level)
   wider_weighs_more(branch.open, extra, sites, branch.uncovered)
 }

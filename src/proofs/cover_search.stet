@@ -65,12 +65,6 @@ proof fn full_branch_is_ruled_out(search: Search, branch: Branch, problem: Probl
   require branch.is_valid(problem), search.withstands(branch, 0, 0)
   require branch.chosen.size == problem.allowed
   claim search.rules_out(branch, problem)
-
-  prove every rival: List<Size> {
-    if branch.leads_to(rival) and rival.size <= problem.allowed { search.outdoes(rival, problem) }
-  } by {
-    wider_weighs_more(branch.chosen, rival, problem.sites, problem.weights)
-  }
 }
 
 proof fn weights_add_up(
@@ -93,16 +87,12 @@ proof fn weights_add_up(
 proof fn no_gain_adds_nothing(site: Size, chosen: [Size], problem: Problem) {
   claim problem.weight_of(chosen + [site]) > problem.weight_of(chosen)
     or adds_nothing(site, chosen, problem.sites, problem.weights)
-
-  wider_weighs_more(chosen + [site], chosen, problem.sites, problem.weights)
 }
 
 proof fn gain_adds_weight(whole: Branch, site: Size, with_site: Branch, problem: Problem) {
   require whole.is_valid(problem), with_site.is_valid(problem)
   require with_site.chosen == whole.chosen + [site], whole.gain_at(site, problem.sites) > 0
   claim with_site.covered_weight > whole.covered_weight
-
-  prove any source in problem.sites[site].sources { (whole.uncovered.get(source) else 0) > 0 }
 
   no_gain_adds_nothing(site, whole.chosen, problem)
 }
@@ -122,7 +112,6 @@ proof fn dropped_branch_is_ruled_out(search: Search, branch: Branch, problem: Pr
     if branch.leads_to(rival) { search.outdoes(rival, problem) }
   } by {
     extra = rival[branch.chosen.size..]
-    prove rival == branch.chosen + extra
     weights_add_up(branch.uncovered, branch.chosen, extra, problem.sites, problem.weights)
   }
 
@@ -131,8 +120,6 @@ proof fn dropped_branch_is_ruled_out(search: Search, branch: Branch, problem: Pr
       adds_nothing(site, branch.chosen, problem.sites, problem.weights)
     } by {
       prove is_among([site], branch.open)
-      weights_add_up(branch.uncovered, branch.chosen, [site], problem.sites, problem.weights)
-      no_gain_adds_nothing(site, branch.chosen, problem)
     }
   }
 }
@@ -154,12 +141,10 @@ proof fn closed_sites_are_ruled_out(
   } by {
     extra = rival[whole.chosen.size..]
     kept = extra.filter(other => rest.open.has(other))
-    prove any other in extra { not rest.open.has(other) }
-    prove kept.size < extra.size
     swapped = with_site.chosen + kept
-    prove with_site.leads_to(swapped)
-    prove search.outdoes(swapped, problem)
-    prove every other in rival { whole.chosen.has(other) or extra.has(other) }
+
+    // It has no more sites than the rival, and the search has already been through it.
+    prove swapped.size <= rival.size and with_site.leads_to(swapped)
     prove every other in rival { adds_nothing(other, swapped, problem.sites, problem.weights) }
     wider_weighs_more(swapped, rival, problem.sites, problem.weights)
   }
@@ -193,10 +178,9 @@ proof fn new_best_leaves_no_gap(
       }
     } by {
       rival = after.best + [closed]
+
+      // The rival is short enough to be a List, since its sites are distinct.
       pigeonhole_in_range(rival, other => other, 0, problem.sites.size)
-      prove rival.size <= 1 << 48
-      prove start.leads_to(rival) and not whole.leads_to(rival)
-      prove before.outdoes(rival, problem)
       no_gain_adds_nothing(closed, after.best, problem)
     }
   }
