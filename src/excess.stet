@@ -63,6 +63,12 @@ pub spec fn is_tight(source: Int, cuts: [Cut], row: [Burden]) -> Bool {
   kept(row, cuts) + (row.get(source) else 0) > 1_000_000_001_000_000_000
 }
 
+pub spec fn is_smaller_equal_cut(smaller: [Cut], cuts: [Cut]) -> Bool {
+  smaller.size == cuts.size
+    and cuts.size > 0
+    and every cut in smaller { cut == smaller[0] and cut < cuts[0] }
+}
+
 fn total_kept(row: [Burden], cuts: [Cut]) -> i128 {
   claim result == kept(row, cuts)
 
@@ -94,11 +100,7 @@ pub fn Excess.equal_cuts(self, source_count: Size) -> List<Cut> {
   claim result.size == source_count and @is_removed_by(result)
   claim every cut in result { cut == result[0] }
   claim every smaller: List<Cut> {
-    if source_count > 0
-        and smaller.all(cut => cut == smaller[0] and cut < result[0])
-        and smaller.size == source_count {
-      not @is_removed_by(smaller)
-    }
+    if is_smaller_equal_cut(smaller, result) { not @is_removed_by(smaller) }
   }
 
   var most_kept = whole
@@ -114,11 +116,7 @@ pub fn Excess.equal_cuts(self, source_count: Size) -> List<Cut> {
   prove every row in @rows { is_enough(cuts, row) } by { kept_by_equal_cuts(row, cuts, most_kept) }
   prove every smaller: List<Cut> {
     every row in @rows {
-      if source_count > 0
-          and smaller.size == source_count
-          and smaller.all(cut => cut == smaller[0] and cut < cuts[0]) {
-        kept(row, smaller) >= row.sum() * (most_kept + 1)
-      }
+      if is_smaller_equal_cut(smaller, cuts) { kept(row, smaller) >= row.sum() * (most_kept + 1) }
     }
   } by {
     kept_by_equal_cuts(row, smaller, whole - smaller[0].units)

@@ -113,6 +113,11 @@ pub fn plan(beds: [BedExposure], loads: [Amount], limit: Amount) -> Plans {
   claim result.equal.size == loads.size and result.targeted.size == loads.size
   claim meets_limit(beds, result.equal, limit) and meets_limit(beds, result.targeted, limit)
 
+  claim every cut in result.equal { cut == result.equal[0] }
+  claim every smaller: List<Cut> {
+    if excess.is_smaller_equal_cut(smaller, result.equal) { not meets_limit(beds, smaller, limit) }
+  }
+
   // Nobody is asked for a targeted cut, or for its last hundredth, unless some bed needs it.
   claim every source, cut in result.targeted {
     cut == 0 or is_needed(source, beds, result.targeted, limit)
@@ -133,7 +138,10 @@ pub fn plan(beds: [BedExposure], loads: [Amount], limit: Amount) -> Plans {
   over.ease(edit targeted, List<Cut>.filled(loads.size, 0), largest_first)
 
   prove every source in 0..loads.size { largest_first.has(source) }
-  proof removing_meets_limit(over, beds, equal, limit)
+  prove every cuts: List<Cut> { meets_limit(beds, cuts, limit) == over.is_removed_by(cuts) } by {
+    removing_meets_limit(over, beds, cuts, limit)
+  }
+
   prove every source, cut in targeted { cut == 0 or is_needed(source, beds, targeted, limit) } by {
     tight_is_needed(source, over, beds, targeted, limit)
   }

@@ -18,8 +18,8 @@ spec fn describes(over: Excess, beds: [BedExposure], limit: Amount) -> Bool {
 }
 
 proof fn removing_meets_limit(over: Excess, beds: [BedExposure], cuts: [Cut], limit: Amount) {
-  require describes(over, beds, limit), over.is_removed_by(cuts)
-  claim meets_limit(beds, cuts, limit)
+  require describes(over, beds, limit)
+  claim meets_limit(beds, cuts, limit) == over.is_removed_by(cuts)
 }
 
 proof fn tight_is_needed(
