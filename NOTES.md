@@ -10,20 +10,22 @@
   equal cut at every source, and the cuts that remove the least load. Neither knows what a cut costs.
 
 ## Rules that must always hold
-1. A concentration is never negative.
-2. A reach whose water flows don't balance is refused by name.
+1. A concentration is never negative, infinite or NaN.
+2. A reach whose water flows don't balance, or that has no way to the sea, is refused by name.
 3. Nothing appears or vanishes: all the runoff that enters either decays or goes out to sea.
-4. The sources' shares at an affected bed total exactly one hundred percent.
+4. The sources' shares at an affected bed total exactly one hundred percent, and are in proportion
+   to what they contribute.
 5. No bed is ranked below one that's less exposed, and none is left out.
-6. Chosen stations are distinct, accessible and never more numerous than the lab allows.
+6. Chosen stations are distinct, accessible and never more numerous than the lab allows. While
+   there's a visit to spare, no main source that an accessible station covers is left out.
 7. The reductions, as printed, bring every bed within the limit in both dry and wet weather.
 
 ## Other rules that a user would notice
 - Names are case-sensitive, and are unique within their kind. No reach can be named `sea`.
 - A flow or mixing rate has at most nine decimals and is at most 9e9, so that it's exact. Other
   numbers in the file are at most 1e50, so that nothing overflows.
-- A reach with no way to the sea, even in just one kind of weather, is refused by name, since its
-  salinity has no steady value.
+- A reach is refused even if it's cut off from the sea in just one kind of weather, since its
+  salinity then has no steady value.
 - A mistake in a line stops the reading there, but all unbalanced or cut-off reaches are listed.
 - Every command but `reaches` refuses a file that has no beds.
 - Several links between the same two places add up.

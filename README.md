@@ -55,26 +55,47 @@ organisms per 100 mL. To describe a polluted river, add a source in the reach th
 
 ## What's proved, checked and tested
 
-Proved, for every input:
-- No concentration or salinity is negative.
-- An estuary with a reach whose flows don't balance is never solved, and the refusal names every
-  such reach. One that balances is never refused as unbalanced.
-- Whenever a source contributes at a bed, the shares there total exactly 100%. None is negative, and
-  a source that contributes nothing has no share.
-- Ranking never loses or repeats a bed, or puts one below a bed with a lower exposure.
-- Chosen stations are distinct, accessible and no more than the maximum.
+The proofs begin once the file has been read, and end before the report is laid out. They hold for
+every run that gives an answer, and don't show that a run can't stop with a panic.
 
-Checked on every run of `reductions`:
-- Both sets of cuts, as rounded for printing, meet the limit at every bed in both kinds of weather.
+Proved, for every input:
+- **Concentrations.** No concentration or salinity is negative. That they're the right ones is only
+  tested.
+- **Balance.** An estuary with a reach whose flows don't balance is never solved, and the refusal
+  names every such reach. One that balances is never refused as unbalanced.
+- **A way to the sea.** A balanced estuary is refused just when, in either weather, it has a reach
+  from which no chain of links carries water to the sea. The refusal names those reaches and no
+  others. That the solver then never divides by zero is only tested.
+- **Ranking.** Each of the file's beds is ranked once, and never below one whose worse weather is
+  cleaner. Its runoff is the sum of what the solver gives for each source alone, in its own reach.
+- **Shares.** Whenever a source contributes at a bed, the shares there total exactly 100%. None is
+  negative, and a source that contributes nothing has none. Each is within 0.01% of its exact
+  proportion, with contributions taken to 15 decimals of the largest. None is more than 0.01% above
+  that of a source that contributes as much.
+- **Main sources and cover.** Which sources are main, and which stations cover them in which
+  weather, are just as described above.
+- **Stations.** Those chosen are distinct, accessible and no more than the maximum. If they're
+  fewer, they cover every main source that any accessible station does. Unless the search was cut
+  short, no permitted choice covers more, or as much with fewer stations. There a main source counts
+  for its share at all the beds, or 0.01% if that's more. Working out that share is only tested.
+- **Reductions.** Both sets of cuts bring every bed that's above the limit within it, in both kinds
+  of weather, allowing a billionth of the limit. Neither the equal cut nor any one targeted cut
+  could be 0.01% smaller, and no targeted cut falls on a source that reaches no such bed. These sums
+  are exact, once each contribution has been divided by the limit and rounded up to 14 decimals.
+
+Checked on every run:
+- No concentration is infinite or NaN. The arithmetic panics at an overflow, and it's proved that
+  none gets past that check. That no file can cause one is only tested.
 - The targeted cuts, before rounding, keep within a millionth of the most load that any could. If
   that can't be shown, the report says so.
 
 Only tested:
-- Reading the file, working out each bed's exposure, and printing the reports.
-- The concentrations themselves, against the balance of each reach and of the whole estuary, sums
-  done by hand and the textbook solution for a long channel.
-- That each share is within 0.01% of the true one, which sources are main and covered, and that no
-  other choice of stations is better.
+- Reading the file.
+- The concentrations themselves, and that no runoff appears or vanishes: against the balance of each
+  reach and of the whole estuary, sums done by hand and the textbook solution for a long channel.
+- That a search for stations that's cut short does as well as taking the best one each time.
+- The printed reports. Those of generated estuaries are read back, the stations are compared with
+  every other choice, and the estuary is solved again with the printed cuts made.
 
 With 200 each of sources, beds and stations, a command takes about 0.1 s for 10,000 branching
 reaches, and 1 to 2 s if they form a grid. With 1,000 each and 100,000 branching reaches it takes
