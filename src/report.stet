@@ -2,6 +2,7 @@
 import printf
 import unicode { Align }
 import ./amount { Amount }
+import ./cover { Choice }
 import ./estuary { Estuary }
 import ./excess { Cut }
 import ./exposure { BedExposure, Percent }
@@ -104,7 +105,6 @@ fn coverage_text(source: Size, chosen: [Size], surveyed: Survey, layout: Layout)
 }
 
 pub fn stations(estuary: Estuary, policy: Policy, max_stations: Size) -> Text {
-  layout = estuary.layout
   surveyed = sampling.survey(estuary, policy)
   if surveyed.main_sources.is_empty() {
     return "No source supplies {percent(policy.main_share)} of the runoff at any bed, "
@@ -112,6 +112,10 @@ pub fn stations(estuary: Estuary, policy: Policy, max_stations: Size) -> Text {
   }
 
   choice = sampling.choose_stations(estuary, surveyed, max_stations)
+  choice_text(choice, surveyed, estuary.layout, max_stations)
+}
+
+fn choice_text(choice: Choice, surveyed: Survey, layout: Layout, max_stations: Size) -> Text {
   var text =
     "Chose {choice.sites.size.with_noun("station", "stations")} of at most {max_stations}\n"
   if not choice.is_best {
@@ -180,12 +184,16 @@ fn outcome_table(ranked: [BedExposure], plans: Plans) -> Text {
 pub fn reductions(estuary: Estuary, limit: Amount) -> Text {
   ranked = exposure.ranked_beds(estuary)
   over_count = ranked.count(bed => not reduction.is_within(Amount(bed.exposure()), limit))
-  var text = "Beds above the limit of {limit.value} per 100 mL: {over_count} of {ranked.size}\n"
+  text = "Beds above the limit of {limit.value} per 100 mL: {over_count} of {ranked.size}\n"
   if over_count == 0 { return "{text}No reductions are needed.\n" }
 
   sources = estuary.layout.sources
   plans = reduction.plan(ranked, reduction.loads_of(sources), limit)
-  text.add("Either set of cuts meets the limit. ")
+  text + plans_text(plans, ranked, sources)
+}
+
+fn plans_text(plans: Plans, ranked: [BedExposure], sources: [Source]) -> Text {
+  var text = "Either set of cuts meets the limit. "
   text.add(
     if plans.is_least {
       "The targeted one removes the least load.\n"

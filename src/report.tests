@@ -243,3 +243,21 @@ test "no report overflows on the most extreme numbers that a file can hold" (see
   expect not text.lower_ascii().contains("nan") and not text.lower_ascii().contains("inf")
   expect text.words().all(word => word == "-" or not word.starts_with("-"))
 }
+
+const heron: [u8] = embed "../examples/heron.estuary"
+
+test "a search for stations that was cut short says so" {
+  sound = problems.read_estuary(heron.utf8_lossy())
+  surveyed = sampling.survey(sound, Policy { main_share: 10, detection_limit: Amount(0.0) })
+  choice = Choice { sites: [0], is_best: each(true, false) }
+  expect choice_text(choice, surveyed, sound.layout, 1).contains("cut short") == not choice.is_best
+}
+
+test "cuts are only called the least if they were shown to be" {
+  sound = problems.read_estuary(heron.utf8_lossy())
+  cuts = List<Cut>.filled(sound.layout.sources.size, 100)
+  plans = Plans { equal: cuts, targeted: cuts, is_least: each(true, false) }
+  text = plans_text(plans, exposure.ranked_beds(sound), sound.layout.sources)
+  expect text.contains("removes the least load") == plans.is_least
+  expect text.contains("may remove more load") == not plans.is_least
+}
