@@ -162,6 +162,35 @@ test "reductions gives an equal and a targeted set of cuts" with scenarios {
   })
 }
 
+test "a distant source isn't cut to spare a near one its last hundredth of a percent"
+    with scenarios {
+  // Works brings 10,000 to the bed, and the lakes leave less than a millionth from Town.
+  lakes = """
+    estuary salinity=30 decay=10
+    reach Upper volume=864e6
+    reach Lower volume=864e6
+    reach Pool volume=1000 decay=0
+    river Avon reach=Upper flow=1
+    link Upper Lower flow=1 mixing=0
+    link Lower Pool flow=1 mixing=0
+    link Pool sea flow=1 mixing=0
+    source Works reach=Pool load=864e10
+    source Town reach=Upper load=432e10
+    bed Flats reach=Pool
+    """
+
+  with_tool(() => {
+    expect run_command("reductions - --limit 10", input: lakes).stdout.contains("""
+      Either set of cuts meets the limit. The targeted one removes the least load.
+
+      Source          Equal cut  Targeted cut
+      Works              99.91%        99.91%
+      Town               99.91%         0.00%
+      (all the load)     99.91%        66.61%
+      """)
+  })
+}
+
 test "a bed that's exactly on the limit needs no reduction" with scenarios {
   with_tool(() => {
     expect run_command("reductions fork --limit 400")
