@@ -69,6 +69,13 @@ pub fn loads_of(sources: [Source]) -> List<Amount> {
   sources.map(source => source.load.dry.plus(source.load.wet))
 }
 
+// Whether the cuts keep as much load as the fractions do, less a hundredth of a percent of it all.
+fn keeps_as_much(cuts: [Cut], fractions: [F64], loads: [Amount]) -> Bool {
+  var least = 0.0
+  for source, load in loads { least += load.value * (fractions[source] - 1.0 / F64(whole)) }
+  remaining(loads, cuts).value >= least
+}
+
 pub data Plans {
   equal: List<Cut>,     // The least cut that's enough if every source makes it.
   targeted: List<Cut>,  // The cuts that remove the least load.
@@ -146,7 +153,8 @@ pub fn plan(beds: [BedExposure], loads: [Amount], limit: Amount) -> Plans {
     tight_is_needed(source, over, beds, targeted, limit)
   }
 
-  Plans { equal, targeted, is_least: best.is_best }
+  is_least = best.is_best and keeps_as_much(targeted, best.fractions, loads)
+  Plans { equal, targeted, is_least }
 }
 
 fn values_of(amounts: [Amount]) -> List<F64> { amounts.map(part => part.value) }

@@ -131,3 +131,41 @@ test "in exact arithmetic, the cuts are just enough for contributions of any siz
     expect not meets_limit_exactly(beds, smaller, limit)
   }
 }
+
+test "cuts only count as the least if they lose no more than rounding must" {
+  loads = amounts([1.0, 1.0])
+  expect keeps_as_much([50.01, 0], [0.5, 1.0], loads)
+  expect not keeps_as_much([50.03, 0], [0.5, 1.0], loads)
+}
+
+// Round numbers fill a limit exactly, and traces are about as small as the tolerances.
+fn round_or_trace(edit rng: random.Rng) -> F64 {
+  if rng.below(2) == 0 {
+    return [0.0, 0.5, 1.0, 2.0, 100.0, 1000.0, 10_000.0][rng.below(7)]
+  }
+
+  F64(10).pow(-9.5 + 3.0 * rng.float() * rng.float())
+}
+
+// Every plan in which each source has its own cut, a hundredth more, none or a complete one.
+fn rivals_of(cuts: [Cut]) -> List<List<Cut>> {
+  [cut, ..] = cuts else return [[]]
+  choices: List<Cut> = [cut, min(cut + 0.01, 100), 0, 100]
+  rivals_of(cuts[1..]).flat_map(rest => choices.map(choice => [choice] + rest))
+}
+
+test "no rival that meets the limit spares 0.01% more of the load" (seed: u32) {
+  var rng = random.new(seed)
+  source_count = 2 + rng.below(3)
+  rows = List.filled_by(2, _ => List.filled_by(source_count, _ => round_or_trace(edit rng)))
+  beds = [bed(rows[0], rows[rng.below(2)])]
+  loads = List.filled_by(source_count, _ => Amount(1.0 + rng.float()))
+  plans = plan(beds, loads, Amount(1.0))
+  most = remaining(loads, plans.targeted).value + 1.01e-4 * amount.total(loads).value
+  for rival in rivals_of(plans.targeted) {
+    expect remaining(loads, rival).value <= most
+      or not meets_limit_exactly(beds, rival, Amount(1.0))
+  }
+
+  expect plans.is_least
+}
