@@ -86,8 +86,8 @@ Proved, for every input:
 Checked on every run:
 - No concentration is infinite or NaN. The arithmetic panics at an overflow, and it's proved that
   none gets past that check. That no file can cause one is only tested.
-- The targeted cuts, before rounding, keep within a millionth of the most load that any could. If
-  that can't be shown, the report says so.
+- No other cuts could spare more load than the targeted ones, beyond 0.01% of all the load for
+  rounding and a millionth for error. If that can't be shown, the report says so.
 
 Only tested:
 - Reading the file.

@@ -184,9 +184,9 @@ test "a distant source isn't cut to spare a near one its last hundredth of a per
       Either set of cuts meets the limit. The targeted one removes the least load.
 
       Source          Equal cut  Targeted cut
-      Works              99.91%        99.91%
-      Town               99.91%         0.00%
-      (all the load)     99.91%        66.61%
+      Works              99.90%        99.91%
+      Town               99.90%         0.00%
+      (all the load)     99.90%        66.61%
       """)
   })
 }

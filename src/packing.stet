@@ -2,7 +2,7 @@
 // greatest and no row's sum is above the limit. It's the simplex method with bounded variables.
 
 // `is_best` says that the fractions were checked against an upper bound, and are within a millionth
-// of it. They may be over a limit by as much, so the caller has the last word on that.
+// of it. They're only over a limit by the rounding of a sum.
 pub data Packing { fractions: List<F64>, is_best: Bool }
 
 // The problem is scaled so that its largest numbers are 1, which gives this a meaning.
@@ -164,9 +164,11 @@ fn solve_scaled(rows: [List<F64>], values: [F64]) -> Packing {
     if not tableau.improve() { break }
   }
 
-  fractions = tableau.fractions()
-  is_best = rows.all(row => dot(row, fractions) <= 1.0 + 1e-6)
-    and dot(values, fractions) >= tableau.upper_bound(rows, values) * (1.0 - 1e-6)
+  // Negligible sizes never stop a step, but together they can overfill a row.
+  found = tableau.fractions()
+  fullest = rows.map(row => dot(row, found)).max() else 0.0
+  fractions = found.map(fraction => fraction / max(fullest, 1.0))
+  is_best = dot(values, fractions) >= tableau.upper_bound(rows, values) * (1.0 - 1e-6)
   Packing { fractions, is_best }
 }
 

@@ -58,9 +58,11 @@ fn rows_above(beds: [BedExposure], limit: Amount) -> List<List<Amount>> {
   rows
 }
 
-// Rounds the cut up, unless it's only above a hundredth of a percent by a rounding error.
+// Rounds the cut up, unless it's only above a hundredth of a percent by a rounding error. What that
+// lets through has to be within the tolerance, or one source would take the room of the others.
 fn cut_keeping(fraction: F64) -> Cut {
-  kept = (fraction * F64(whole) + 1e-6).to_int(0, whole) else panic("a fraction is from 0 to 1")
+  kept = (fraction * F64(whole) * (1.0 + tolerance / 2.0)).to_int(0, whole)
+    else panic("a fraction is from 0 to 1")
   Percent.units(whole - kept)
 }
 

@@ -38,6 +38,11 @@ test "a source that reaches no bed isn't cut, even if the others barely meet the
   expect planned([bed([200.00000015, 0.0], [0.0, 0.0])], [1e6, 1.0], 100.0) == "50.00: 50.00 0.00"
 }
 
+test "traces that together overfill a bed don't cost the smallest source its load" {
+  beds = [bed([1.0 - 1e-10, 9e-10, 9e-10, 0.0], [0.0, 0.0, 0.0, 3.0])]
+  expect planned(beds, [4.0, 3.0, 2.0, 1.0], 1.0) == "66.67: 0.01 0.00 0.00 66.67"
+}
+
 test "a cut doesn't meet a limit of zero just because what's left rounds to nothing" {
   expect planned([bed([5e-324], [0.0])], [1.0], each(0.0, -0.0)) == "100.00: 100.00"
 }
