@@ -139,6 +139,37 @@ test "a station only covers a source in weather in which it's a main one" with s
   })
 }
 
+test "a visit goes to the source that brings more, however much a third one brings" with scenarios {
+  // The three coves hold 1,000,000, 0.5 and 40.
+  coves = """
+    estuary salinity=30 decay=0
+    reach A volume=1000
+    reach B volume=1000
+    reach C volume=1000
+    link A sea flow=0 mixing=1
+    link B sea flow=0 mixing=1
+    link C sea flow=0 mixing=1
+    source Outfall reach=A load=864e12
+    source Gulls reach=B load=432e6
+    source Farm reach=C load=3456e7
+    bed Closed reach=A
+    bed Clean reach=B
+    bed Flats reach=C
+    station Pipe reach=A access=yes
+    station Rock reach=B access=yes
+    station Ford reach=C access=yes
+    """
+
+  with_tool(() => {
+    expect run_command("stations - --max 2", input: coves).stdout.ends_with("""
+      Outfall                100.00%  Pipe
+      Farm                     0.00%  Ford
+      Gulls                    0.00%  NOT COVERED: needs more stations
+
+      """)
+  })
+}
+
 test "reductions gives an equal and a targeted set of cuts" with scenarios {
   // Inner needs Farm cut to 100. That leaves 50 at Outer, so Drain's 100 has to be halved.
   with_tool(() => {
