@@ -125,6 +125,15 @@ fn StationModel.covered(self) -> List<List<Int>> {
   })
 }
 
+// What each source brings to all the beds, in both kinds of weather.
+fn StationModel.brought(self) -> List<F64> {
+  all_parts = @layout.beds.flat_map(bed => {
+    Weather.all.map(weather => each_alone(@layout, weather, bed.reach))
+  })
+
+  List.filled_by(@layout.sources.size, source => all_parts.sum(parts => parts[source]))
+}
+
 fn drawn_policy(seed: u32) -> Policy {
   var rng = random.new(~seed)
   main_share = Percent([1, 10, 30, 50, 100][rng.below(5)])
@@ -139,12 +148,9 @@ test "the main sources are printed largest first, with their shares at all the b
     == Set.of(model.main().map(((source, _)) => source)).keys().sorted()
   expect rows.map(row => -value_of(row[1])).is_sorted()
 
-  all_parts = drawn.layout.beds.flat_map(bed => {
-    Weather.all.map(weather => each_alone(drawn.layout, weather, bed.reach))
-  })
-
+  brought = model.brought()
   for row in rows {
-    fraction = all_parts.sum(parts => parts[position(row[0])]) / all_parts.sum(parts => parts.sum())
+    fraction = brought[position(row[0])] / brought.sum()
     expect (value_of(row[1]) - 100.0 * fraction).abs() < 0.01 + 1e-9
   }
 }
@@ -175,16 +181,38 @@ test "the printed stations are the best that are allowed, and cover what's said"
     }
   }
 
+  brought = model.brought()
+  watched = watched_by(chosen, covered)
   for subset in 0..1 << covered.size {
     rival = accessible.filter(at => (subset >> at) % 2 == 1)
     if rival.size > visits { continue }
-    expect score(rival, covered, main_rows) <= score(chosen, covered, main_rows)
+    theirs = watched_by(rival, covered)
+    expect theirs.keys().sum(source => brought[source])
+      <= watched.keys().sum(source => brought[source]) + 1e-12 * brought.sum()
+    if theirs.has_all(watched) { expect theirs == watched and rival.size >= chosen.size }
   }
 }
 
-fn score(chosen: [Size], covered: [List<Int>], main_rows: [List<Text>]) -> (Int, Int) {
-  watched = main_rows.filter(row => chosen.any(at => covered[at].has(position(row[0]))))
-  (watched.sum(row => max(hundredths(row[1]), 1)), -chosen.size)
+fn watched_by(chosen: [Size], covered: [List<Int>]) -> Set<Int> {
+  Set.of(chosen.flat_map(at => covered[at]))
+}
+
+test "of separate coves the dirtiest are visited, however far apart their loads are" (
+  powers: [u8; 5],
+  visits: Visits,
+) {
+  loads = List.filled_by(5, at => F64(at + 1) * F64(10).powi(Int(powers[at]) % 12))
+  var file = "estuary salinity=35 decay=0\n"
+  for at, load in loads {
+    file.add("reach r{at} volume=1\nlink r{at} sea flow=0 mixing=1\nbed b{at} reach=r{at}\n")
+    file.add("source s{at} reach=r{at} load={load}\nstation t{at} reach=r{at} access=yes\n")
+  }
+
+  policy = Policy { main_share: 10, detection_limit: Amount(0.0) }
+  text = stations(problems.read_estuary(file), policy, visits)
+  largest_first = loads.sorted_by(load => -load)
+  expect rows_under("Station", text).map(row => loads[position(row[0])]) == largest_first[..visits]
+  expect rows_under("Main source", text).map(row => loads[position(row[0])]) == largest_first
 }
 
 test "with the printed cuts made and the estuary solved again, every bed is within the limit" (
