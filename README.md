@@ -77,7 +77,8 @@ Proved, for every input:
 - **Stations.** Those chosen are distinct, accessible and no more than the maximum. If they're
   fewer, they cover every main source that any accessible station does. Unless the search was cut
   short, no permitted choice covers more, or as much with fewer stations. There a main source counts
-  for its share at all the beds, or 0.01% if that's more. Working out that share is only tested.
+  for its share at all the beds, to 12 decimals of a percent, and never for nothing. Working out
+  that share is only tested.
 - **Reductions.** Both sets of cuts bring every bed that's above the limit within it, in both kinds
   of weather, allowing a billionth of the limit. Neither the equal cut nor any one targeted cut
   could be 0.01% smaller, and no targeted cut falls on a source that reaches no such bed. These sums

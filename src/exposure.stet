@@ -5,6 +5,7 @@ import ./solution { Contributions }
 import ./weather { ByWeather, by_weather }
 
 pub type Percent = Decimal(2)
+pub type FinePercent = Decimal(12)
 
 const largest_weight = 1 << 53  // Weights keep all of a float's precision.
 
@@ -98,6 +99,19 @@ pub fn shares(parts: [Amount]) -> List<Percent>? {
   }
 
   Percent(100).split_by_weights(weights_of(parts))
+}
+
+// For comparing parts, even those whose shares would be printed as 0.00%.
+pub fn fine_shares(parts: [Amount]) -> List<FinePercent>? {
+  claim (result is not none) == parts.any(part => part.value > 0.0)
+  spec weights = weights_of(parts)
+  claim if result is some(found) {
+    found.size == parts.size and every at, share in found {
+      (share.units * weights.sum() - 100_000_000_000_000 * weights[at]).abs() < weights.sum()
+    }
+  }
+
+  FinePercent(100).split_by_weights(weights_of(parts))
 }
 
 pub type BedExposure {

@@ -2,7 +2,7 @@
 import ./amount { Amount }
 import ./cover { Site }
 import ./estuary { Estuary }
-import ./exposure { BedExposure, Percent }
+import ./exposure { BedExposure, FinePercent, Percent }
 import ./layout { Station }
 import ./solution { Contributions }
 import ./weather { ByWeather, Weather, by_weather }
@@ -110,18 +110,17 @@ fn sightings_at(
   found
 }
 
-// Each source's share of the runoff at all the beds, in dry and wet weather together.
-fn overall_shares(beds: [BedExposure], source_count: Size) -> List<Percent> {
+// What each source brings to all the beds, in dry and wet weather together.
+fn overall_runoff(beds: [BedExposure], source_count: Size) -> List<Amount> {
   claim result.size == source_count
 
-  totals = List.filled_by(source_count, source => {
+  List.filled_by(source_count, source => {
     amount.total(beds.map(bed => bed.contributions.dry[source].plus(bed.contributions.wet[source])))
   })
-
-  exposure.shares(totals) else List.filled(source_count, Percent(0))
 }
 
-pub data MainSource { source: Size, overall_share: Percent }
+// Both are its share of the runoff at all the beds. One is printed, and the other is compared.
+pub data MainSource { source: Size, overall_share: Percent, fine_share: FinePercent }
 
 pub data Survey {
   main_sources: List<MainSource>,  // The largest is first.
@@ -141,18 +140,22 @@ spec fn is_listed(source: Int, main_sources: [MainSource]) -> Bool {
   any main in main_sources { main.source == source }
 }
 
-fn list_main(main: ByWeather<List<Bool>>, shares: [Percent]) -> List<MainSource> {
-  proved require main.dry.size == shares.size and main.wet.size == shares.size
-  claim every source in 0..shares.size {
+fn list_main(main: ByWeather<List<Bool>>, runoff: [Amount]) -> List<MainSource> {
+  proved require main.dry.size == runoff.size and main.wet.size == runoff.size
+  claim every source in 0..runoff.size {
     is_listed(source, result) == (main.dry[source] or main.wet[source])
   }
 
+  shares = exposure.shares(runoff) else List.filled(runoff.size, Percent(0))
+  fine_shares = exposure.fine_shares(runoff) else List.filled(runoff.size, FinePercent(0))
   var found = List<MainSource>()
   for source, overall_share in shares {
-    if main.dry[source] or main.wet[source] { found.push(MainSource { source, overall_share }) }
+    if main.dry[source] or main.wet[source] {
+      found.push(MainSource { source, overall_share, fine_share: fine_shares[source] })
+    }
   }
 
-  found.sorted_by(listed => -listed.overall_share)
+  found.sorted_by(listed => (-listed.overall_share, -listed.fine_share))
 }
 
 pub fn survey(estuary: Estuary, policy: Policy) -> Survey {
@@ -183,7 +186,7 @@ pub fn survey(estuary: Estuary, policy: Policy) -> Survey {
   beds = exposure.at_beds(estuary)
   main = by_weather(weather => main_during(weather, beds, source_count, policy.main_share))
   Survey {
-    main_sources: list_main(main, overall_shares(beds, source_count)),
+    main_sources: list_main(main, overall_runoff(beds, source_count)),
     covered: at_stations(estuary).map(place => sightings_at(place, main, policy)),
   }
 }
@@ -206,18 +209,18 @@ fn Survey.sites(self, stations: [Station]) -> List<Site> {
   })
 }
 
-// A main source is worth covering even if its overall share rounds to nothing.
+// A main source is worth covering even if its fine share rounds to nothing.
 fn Survey.weights(self, source_count: Size) -> List<Size> {
   claim result.size == source_count
   claim every main in @main_sources { main.source < source_count and result[main.source] > 0 }
   claim every source, weight in result {
     weight == 0 or any main in @main_sources {
-      main.source == source and weight == max(main.overall_share.units, 1)
+      main.source == source and weight == max(main.fine_share.units, 1)
     }
   }
 
   var found = List.filled(source_count, Size(0))
-  for main in @main_sources { found[main.source] = max(main.overall_share.units, 1) }
+  for main in @main_sources { found[main.source] = max(main.fine_share.units, 1) }
   found
 }
 
