@@ -294,6 +294,13 @@ test "other files that are refused" with scenarios {
   })
 }
 
+test "a comment that ends with a lone carriage return doesn't hide the next line" with scenarios {
+  pasted = fork.replace("\nsource Drain", "  # upstream\rsource Drain")
+  with_tool(() => {
+    expect run_command("beds -", input: pasted) == run_command("beds fork")
+  })
+}
+
 test "a missing file or a wrong command exits with 2" with scenarios {
   with_tool(() => {
     expect run_command("reaches x")
