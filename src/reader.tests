@@ -31,6 +31,18 @@ test "every kind of line is read, in any order" {
   }
 }
 
+test "whatever ends a line, the lines are read and numbered the same" (drawn: [(u8, Bool); 8]) {
+  endings = ["\n", "\r\n", "\r", "\u{b}", "\u{c}", "\u{85}", "\u{2028}", "\u{2029}"]
+  var text = ""
+  for at, line in every_kind.lines() {
+    (ending, has_comment) = drawn[at]
+    text.add("{line}{if has_comment { " # a note" } else { "" }}{endings[ending % 8]}")
+  }
+
+  expect read_layout(text) == read_layout(every_kind)
+  expect read_layout("{text}pond A") fails Mistake { line: 9, .. }
+}
+
 // What's wrong with a ninth line.
 fn mistake_in(line: Str) -> Text {
   _ = read_layout("{every_kind}\n{line}") catch Mistake(mistake) {
