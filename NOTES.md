@@ -21,6 +21,7 @@
 7. The reductions, as printed, bring every bed within the limit in both dry and wet weather.
 
 ## Other rules that a user would notice
+- A line, and any comment on it, ends at LF, CR LF, CR or any other of Unicode's line endings.
 - Names are case-sensitive, and are unique within their kind. No reach can be named `sea`.
 - A flow or mixing rate has at most nine decimals and is at most 9e9, so that it's exact. Other
   numbers in the file are at most 1e50, so that nothing overflows.

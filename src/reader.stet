@@ -165,9 +165,17 @@ fn Reader.add(edit self, keyword: Keyword, take statement: Statement) {
   statement.finish()
 }
 
+// An editor may begin a new line after any of these, so a comment mustn't run on past one.
+const line_endings: List<Text> = ["\r\n", "\r", "\u{b}", "\u{c}", "\u{85}", "\u{2028}", "\u{2029}"]
+
+fn with_line_feeds(take text: Text) -> Text {
+  for ending in line_endings { text = text.replace(ending, "\n") }
+  text
+}
+
 fn parse_statements(text: Str) -> List<(Keyword, Statement)> {
   var statements = List<(Keyword, Statement)>()
-  for index, line in text.trim_prefix("\u{feff}").lines() {
+  for index, line in with_line_feeds(text.trim_prefix("\u{feff}")).lines() {
     statement = Statement.parse(line, index + 1) else continue
     keyword = Keyword.from_name(statement.keyword) else {
       known = Keyword.all.map(known => known.name).join(", ")
