@@ -24,6 +24,19 @@ const fork = """
   station Buoy reach=Mouth access=no
   """
 
+// Nothing decays, so the dead end holds just what Pool does, which is exactly 100.
+const dead_end = """
+  estuary salinity=30 decay=0
+  reach Pool volume=1000
+  reach Cove volume=1000
+  link Cove Pool flow=0 mixing=2
+  link Pool sea flow=0 mixing=1
+  source Farm reach=Pool load=864e8
+  bed Inner reach=Cove
+  bed Outer reach=Pool
+  station Slip reach=Cove access=yes
+  """
+
 fn with_tool(scene: fn()) {
   scenarios.run(main, autostart: false, files: [("heron", heron), ("fork", fork.bytes)], scene)
 }
@@ -126,6 +139,13 @@ test "the options decide what's main, what's seen and how much is visited" with 
     expect stations_with_boat("--max 0").count("NOT COVERED: needs more stations") == 2
     expect run_command("stations - --max 2", input: fork.replace("source ", "# "))
       == printed("No source supplies 10.00% of the runoff at any bed, so no stations are chosen.")
+  })
+}
+
+test "a source that's exactly on the detection limit is seen" with scenarios {
+  with_tool(() => {
+    expect run_command("stations - --max 1 --detection 100", input: dead_end).stdout
+      .starts_with("Chose 1 station")
   })
 }
 
