@@ -73,3 +73,22 @@ pub fn random_file(seed: u32, may_be_cut_off: Bool = false) -> Text {
 
   text
 }
+
+// One source at the mouth of a maze of dead ends, in which nothing decays. Every reach holds
+// exactly `level`, though the solver's answers differ in their last digits. Each has a bed and a
+// station, numbered as it is.
+pub fn level_file(seed: u32, level: Int) -> Text {
+  var rng = random.new(seed)
+  tide = 1 + rng.below(20)
+  var text = "estuary salinity=35 decay=0\nsource s0 reach=r0 load={864 * tide * level}e6\n"
+  text.add("link r0 sea flow=0 mixing={tide}\n")
+  for at in 0..2 + rng.below(6) {
+    text.add("reach r{at} volume=1e4\nbed b{at} reach=r{at}\n")
+    text.add("station t{at} reach=r{at} access=yes\n")
+    if at > 0 {
+      text.add("link r{at} r{rng.below(at)} flow=0 mixing={1 + rng.below(20)}\n")
+    }
+  }
+
+  text
+}

@@ -1,7 +1,7 @@
 // These tests read the printed reports of generated estuaries, since the proofs stop before the
 // text.
 import random
-import ./helpers { random_file }
+import ./helpers { level_file, random_file }
 import ./layout { Flow, Link, Place }
 import ./problems
 import ./reader
@@ -105,7 +105,9 @@ fn StationModel.prominent(self, reach: Size, least: F64) -> List<(Int, Weather)>
     parts = each_alone(@layout, weather, reach)
     shares = exposure.shares(parts.map(part => Amount(part))) else continue
     for source, part in parts {
-      if shares[source] >= @policy.main_share and part >= least { found.push((source, weather)) }
+      if shares[source] >= @policy.main_share and part * 1.000000001 >= least {
+        found.push((source, weather))
+      }
     }
   }
 
@@ -213,6 +215,22 @@ test "of separate coves the dirtiest are visited, however far apart their loads 
   largest_first = loads.sorted_by(load => -load)
   expect rows_under("Station", text).map(row => loads[position(row[0])]) == largest_first[..visits]
   expect rows_under("Main source", text).map(row => loads[position(row[0])]) == largest_first
+}
+
+type Level = Int where 1 <= it <= 1000
+
+test "a level that's exactly on a limit is detected and needs no cut, unlike one just past it" (
+  seed: u32,
+  level: Level,
+) {
+  drawn = problems.read_estuary(level_file(seed, level))
+  policy = Policy { main_share: 10, detection_limit: Amount(F64(level)) }
+  expect sampling.survey(drawn, policy).covered.all(sightings => sightings.size == 1)
+  expect reductions(drawn, Amount(F64(level))).contains("No reductions")
+
+  stricter = Policy { ..policy, detection_limit: Amount(F64(level) * 1.000000002) }
+  expect sampling.survey(drawn, stricter).covered.all(sightings => sightings.is_empty())
+  expect not reductions(drawn, Amount(F64(level) / 1.000000002)).contains("No reductions")
 }
 
 test "with the printed cuts made and the estuary solved again, every bed is within the limit" (

@@ -35,7 +35,7 @@ spec fn is_main(source: Int, weather: Weather, beds: [BedExposure], main_share: 
 spec fn can_pick_out(source: Int, parts: [Amount], policy: Policy) -> Bool {
   stands_out(source, parts, policy.main_share)
     and parts.get(source) is some(part)
-    and part.value >= policy.detection_limit.value
+    and part.value * 1.000000001 >= policy.detection_limit.value
 }
 
 // For each source, whether it has at least that share of a place's runoff.
