@@ -41,3 +41,4 @@
 - Cuts are in hundredths of a percent, and err on the safe side, so one above 99.99% is 100%. No
   targeted cut could be a hundredth smaller on its own.
 - A bed on the limit meets it, as does one that's over by less than a billionth of it.
+- A source on the detection limit is seen, as is one that's short of it by less than a billionth.

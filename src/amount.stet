@@ -52,5 +52,14 @@ pub fn total(amounts: [Amount]) -> Amount {
   sum
 }
 
+// Without a tolerance, the solver's rounding would decide between levels that are really equal.
+pub const tolerance = 1e-9
+
+pub fn is_within(level: Amount, limit: Amount) -> Bool {
+  claim result == (level.value <= limit.value * 1.000000001)
+
+  level.value <= limit.value * (1.0 + tolerance)
+}
+
 expect Amount.of(each(-1e-300, F64.nan(), F64.infinity())) is none
 expect total([Amount(1.0), Amount(2.0)]).times(Amount(4.0)).over(Amount(8.0)) == Amount(1.5)

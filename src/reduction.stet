@@ -1,21 +1,12 @@
 // The cuts in each source's load that bring every bed within a limit, in both kinds of weather.
 part proofs/reduction
 
-import ./amount { Amount, zero }
+import ./amount { Amount, is_within, tolerance, zero }
 import ./excess { Burden, Cut, Excess, is_enough, is_tight, whole }
 import ./exposure { BedExposure, Percent }
 import ./layout { Source }
 import ./packing
 import ./weather { Weather }
-
-// Without a tolerance, rounding could call for a cut at a bed that's exactly on the limit.
-const tolerance = 1e-9
-
-pub fn is_within(level: Amount, limit: Amount) -> Bool {
-  claim result == (level.value <= limit.value * 1.000000001)
-
-  level.value <= limit.value * (1.0 + tolerance)
-}
 
 fn after_cut(part: Amount, cut: Cut) -> Amount {
   part.times(Amount(F64(whole - cut.units) / F64(whole)))

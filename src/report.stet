@@ -183,7 +183,7 @@ fn outcome_table(ranked: [BedExposure], plans: Plans) -> Text {
 
 pub fn reductions(estuary: Estuary, limit: Amount) -> Text {
   ranked = exposure.ranked_beds(estuary)
-  over_count = ranked.count(bed => not reduction.is_within(Amount(bed.exposure()), limit))
+  over_count = ranked.count(bed => not amount.is_within(Amount(bed.exposure()), limit))
   text = "Beds above the limit of {limit.value} per 100 mL: {over_count} of {ranked.size}\n"
   if over_count == 0 { return "{text}No reductions are needed.\n" }
 

@@ -101,7 +101,7 @@ fn sightings_at(
     weathers = Weather.all.filter(weather => {
       main.during(weather)[source]
         and here.during(weather)[source]
-        and place.during(weather)[source].value >= policy.detection_limit.value
+        and amount.is_within(policy.detection_limit, place.during(weather)[source])
     })
 
     if not weathers.is_empty() { found.push(Sighting { source, weathers }) }
