@@ -83,6 +83,12 @@ test "beds ranks the beds and shows each source's share" with scenarios {
   })
 }
 
+test "beds in different reaches that tie keep their order in the file" with scenarios {
+  with_tool(() => {
+    expect run_command("beds -", input: dead_end).stdout.contains("1  Inner  100.00  100.00")
+  })
+}
+
 test "a bed's sources are listed by what they bring in its worse weather" with scenarios {
   with_tool(() => {
     expect run_command("beds -", input: fork.replace("0/1728e8", "1728e9/0")).stdout.contains("""
