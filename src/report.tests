@@ -219,6 +219,12 @@ test "of separate coves the dirtiest are visited, however far apart their loads 
 
 type Level = Int where 1 <= it <= 1000
 
+test "beds that are equally exposed keep their order" (seed: u32, level: Level) {
+  drawn = problems.read_estuary(level_file(seed, level))
+  expect rows_under("Rank", beds(drawn)).map(row => row[1])
+    == drawn.layout.beds.map(bed => bed.name)
+}
+
 test "a level that's exactly on a limit is detected and needs no cut, unlike one just past it" (
   seed: u32,
   level: Level,
