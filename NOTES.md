@@ -15,7 +15,7 @@
 3. Nothing appears or vanishes: all the runoff that enters either decays or goes out to sea.
 4. The sources' shares at an affected bed total exactly one hundred percent, and are in proportion
    to what they contribute.
-5. No bed is ranked below one that's less exposed, and none is left out.
+5. No bed is ranked below one that's less exposed, unless they tie, and none is left out.
 6. Chosen stations are distinct, accessible and never more numerous than the lab allows. While
    there's a visit to spare, no main source that an accessible station covers is left out.
 7. The reductions, as printed, bring every bed within the limit in both dry and wet weather.
@@ -30,7 +30,8 @@
 - A mistake in a line stops the reading there, but all unbalanced or cut-off reaches are listed.
 - Every command but `reaches` refuses a file that has no beds.
 - Several links between the same two places add up.
-- Beds that tie keep their order in the file.
+- Beds tie if their exposures are within a billionth of each other and are printed the same. They
+  keep their order in the file.
 - Shares are in hundredths of a percent, and spare hundredths go to those that rounding cost most.
   `--share` is compared with these rounded shares.
 - A bed that no runoff reaches in some weather has no shares in that weather.

@@ -67,7 +67,8 @@ Proved, for every input:
   from which no chain of links carries water to the sea. The refusal names those reaches and no
   others. That the solver then never divides by zero is only tested.
 - **Ranking.** Each of the file's beds is ranked once, and never below one whose worse weather is
-  cleaner. Its runoff is the sum of what the solver gives for each source alone, in its own reach.
+  cleaner by more than a billionth. Its runoff is the sum of what the solver gives for each source
+  alone, in its own reach. The adding up, and the order of ties, are only tested.
 - **Shares.** Whenever a source contributes at a bed, the shares there total exactly 100%. None is
   negative, and a source that contributes nothing has none. Each is within 0.01% of its exact
   proportion, with contributions taken to 15 decimals of the largest. None is more than 0.01% above

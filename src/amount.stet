@@ -1,6 +1,7 @@
 // Finite numbers that can't be negative, for concentrations and everything that they're computed
 // from. There's no subtraction, which also means that rounding errors are never magnified by
 // cancellation.
+import printf
 
 pub type Amount { pub readonly value: F64 }
   claim @value >= 0.0 and @value.is_finite()
@@ -61,5 +62,15 @@ pub fn is_within(level: Amount, limit: Amount) -> Bool {
   level.value <= limit.value * (1.0 + tolerance)
 }
 
+// A trace is shown with an exponent, so that only an exact zero looks like none at all.
+pub fn number(amount: Amount) -> Text {
+  if amount.value == 0.0 { return "0" }
+  if 0.01 <= amount.value < 1e7 { return amount.value.to_fixed(2) }
+  printf.format_double(amount.value, 'e', 2)
+}
+
 expect Amount.of(each(-1e-300, F64.nan(), F64.infinity())) is none
 expect total([Amount(1.0), Amount(2.0)]).times(Amount(4.0)).over(Amount(8.0)) == Amount(1.5)
+
+expect [0.0, -0.0, 0.00123, 0.01, 230.0, 2e7].map(value => number(Amount(value))).join(" ")
+  == "0 0 1.23e-03 0.01 230.00 2.00e+07"

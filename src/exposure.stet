@@ -1,5 +1,5 @@
 // How exposed each bed is, and to which sources.
-import ./amount { Amount }
+import ./amount { Amount, is_within, number }
 import ./estuary { Estuary }
 import ./solution { Contributions }
 import ./weather { ByWeather, by_weather }
@@ -156,8 +156,23 @@ pub fn at_beds(estuary: Estuary) -> List<BedExposure> {
 
 spec fn is_ranked(beds: [BedExposure]) -> Bool {
   every earlier in 0..beds.size {
-    every later in earlier..beds.size { beds[earlier].exposure() >= beds[later].exposure() }
+    every later in earlier..beds.size {
+      beds[later].exposure() <= beds[earlier].exposure() * 1.000000001
+    }
   }
+}
+
+// Levels that are printed differently never tie, or the ranking would look out of order.
+fn ties(lower: Amount, higher: Amount) -> Bool {
+  is_within(higher, lower) and number(higher) == number(lower)
+}
+
+// The highest level that ties with this one, which is among the sorted `levels`.
+fn tied_level(level: Amount, levels: [Amount]) -> F64 {
+  claim level.value <= result <= level.value * 1.000000001
+
+  count = levels.partition_point(other => other.value <= level.value or ties(level, other))
+  max(level.value, levels[count - 1].value)
 }
 
 // Puts the most exposed bed first. Beds that tie keep their order.
@@ -165,7 +180,23 @@ fn rank(edit beds: List<BedExposure>) {
   claim is_permutation(beds, old beds)
   claim is_ranked(beds)
 
-  beds.sort_by(bed => -bed.exposure())
+  levels = beds.map(bed => Amount(bed.exposure())).sorted_by(level => level.value)
+  var keyed = beds.map(bed => (tied_level(Amount(bed.exposure()), levels), bed))
+  prove keyed.map(pair => pair.1) == beds
+  prove every pair in keyed {
+    pair.1.exposure() <= pair.0 <= pair.1.exposure() * 1.000000001
+  }
+
+  keyed.sort_by(((level, _)) => -level)
+  prove every pair in keyed {
+    pair.1.exposure() <= pair.0 <= pair.1.exposure() * 1.000000001
+  }
+
+  prove every earlier in 0..keyed.size {
+    every later in earlier..keyed.size { keyed[earlier].0 >= keyed[later].0 }
+  }
+
+  beds = keyed.map(((_, bed)) => bed)
 }
 
 pub fn ranked_beds(estuary: Estuary) -> List<BedExposure> {

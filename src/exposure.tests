@@ -54,3 +54,19 @@ test "beds are ranked by their worse weather, and ties keep their order" {
   rank(edit beds)
   expect beds.map(bed => bed.name).join("") == "cdeab"
 }
+
+// Which of two beds is ranked first.
+fn first_of(a: F64, b: F64) -> Text {
+  var beds = [("a", a), ("b", b)].map(((name, level)) => {
+    BedExposure(name, by_weather(_ => [Amount(level)]))
+  })
+
+  rank(edit beds)
+  beds[0].name
+}
+
+test "beds only tie if they're within a billionth and are printed the same" {
+  expect first_of(100.0, 100.00000009) == "a"
+  expect first_of(100.0, 100.00000011) == "b"
+  expect first_of(15.624999999, 15.625000001) == "b"
+}

@@ -1,7 +1,6 @@
 // The text that each command prints.
-import printf
 import unicode { Align }
-import ./amount { Amount }
+import ./amount { Amount, number }
 import ./cover { Choice }
 import ./estuary { Estuary }
 import ./excess { Cut }
@@ -11,13 +10,6 @@ import ./reduction { Plans }
 import ./sampling { Policy, Sighting, Survey }
 import ./solution
 import ./weather { Weather, by_weather }
-
-// A trace is shown with an exponent, so that only an exact zero looks like none at all.
-fn number(amount: Amount) -> Text {
-  if amount.value == 0.0 { return "0" }
-  if 0.01 <= amount.value < 1e7 { return amount.value.to_fixed(2) }
-  printf.format_double(amount.value, 'e', 2)
-}
 
 // A table whose first column is names, and whose others are numbers.
 fn number_table(rows: [List<Text>]) -> Text {
@@ -204,6 +196,3 @@ fn plans_text(plans: Plans, ranked: [BedExposure], sources: [Source]) -> Text {
 
   "{text}\n{cuts_table(sources, plans)}\n{outcome_table(ranked, plans)}"
 }
-
-expect [0.0, -0.0, 0.00123, 0.01, 230.0, 2e7].map(value => number(Amount(value))).join(" ")
-  == "0 0 1.23e-03 0.01 230.00 2.00e+07"
