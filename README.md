@@ -62,7 +62,8 @@ Proved, for every input:
 - **Concentrations.** No concentration or salinity is negative. That they're the right ones is only
   tested.
 - **Balance.** An estuary with a reach whose flows don't balance is never solved, and the refusal
-  names every such reach. One that balances is never refused as unbalanced.
+  names just those reaches, with the true surplus or shortfall. One that balances is never refused
+  as unbalanced.
 - **A way to the sea.** A balanced estuary is refused just when, in either weather, it has a reach
   from which no chain of links carries water to the sea. The refusal names those reaches and no
   others. That the solver then never divides by zero is only tested.

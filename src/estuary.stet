@@ -31,6 +31,13 @@ spec fn net_inflow(layout: Layout, reach: Int, weather: Weather) -> Int {
     + layout.links.sum(link => water_from_link(link, reach, weather))
 }
 
+spec fn is_unbalanced(layout: Layout, named: Imbalance) -> Bool {
+  named.surplus != 0 and any reach in 0..layout.reaches.size {
+    layout.reaches[reach].name == named.reach
+      and net_inflow(layout, reach, named.weather) == named.surplus
+  }
+}
+
 spec fn always_drains(layout: Layout, reach: Size) -> Bool {
   drains(layout, :dry, :reach(reach)) and drains(layout, :wet, :reach(reach))
 }
@@ -63,6 +70,7 @@ fn imbalances(layout: Layout, weather: Weather) -> List<Imbalance> {
     }
   }
 
+  claim every named in result { is_unbalanced(layout, named) }
   claim result.is_empty()
     == every reach in 0..layout.reaches.size { net_inflow(layout, reach, weather) == 0 }
 
@@ -107,6 +115,11 @@ pub fn Estuary.new(layout: Layout) -> Estuary {
       fails Refusal.unbalanced(refused)
         and any named in refused { named.reach == layout.reaches[reach].name }
     }
+  }
+
+  // Nobody is sent to look for a mistake that isn't there.
+  claim if fails Refusal.unbalanced(refused) {
+    every named in refused { is_unbalanced(layout, named) }
   }
 
   // Unless it's refused as unbalanced first, just the reaches that are cut off are named.
