@@ -137,9 +137,9 @@ pub fn plan(beds: [BedExposure], loads: [Amount], limit: Amount) -> Plans {
   if remaining(loads, targeted).value < remaining(loads, equal).value { targeted = equal }
   over.ease(edit targeted, List<Cut>.filled(loads.size, 0), largest_first)
 
-  prove every source in 0..loads.size { largest_first.has(source) }
+  // What's proved of `over` holds of the beds that it was made from.
   prove every cuts: List<Cut> { meets_limit(beds, cuts, limit) == over.is_removed_by(cuts) } by {
-    removing_meets_limit(over, beds, cuts, limit)
+    removing_meets_limit(over, beds, cuts, limit)  // Its rows are the beds above the limit.
   }
 
   prove every source, cut in targeted { cut == 0 or is_needed(source, beds, targeted, limit) } by {

@@ -146,6 +146,8 @@ proof fn closed_sites_are_ruled_out(
     // It has no more sites than the rival, and the search has already been through it.
     prove swapped.size <= rival.size and with_site.leads_to(swapped)
     prove every other in rival { adds_nothing(other, swapped, problem.sites, problem.weights) }
+
+    // It covers all that the rival does, so it weighs as much.
     wider_weighs_more(swapped, rival, problem.sites, problem.weights)
   }
 }
