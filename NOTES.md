@@ -6,6 +6,15 @@
 - **What is a main source, and when does a station cover it?** A main source supplies at least a
   tenth of the runoff at some bed, and a station covers it if it supplies a tenth of the runoff
   there too. The lab can change the fraction.
+- **Is a source covered if it's only seen in one kind of weather?** It's taken to be, and the report
+  marks it "(dry only)" or "(wet only)". So the example with `--max 6` uses two visits, and neither
+  sees Septic tanks in wet weather, when they bring 69% of Mill Bank's runoff. Mill Ford would.
+  Covering each kind of weather separately would take more visits.
+- **Should a bed that's all but clean have main sources?** It does, however faint its runoff, so a
+  spare visit may go to one. A least level for beds would stop that. It would also hide shares below
+  about 1e-320 per 100 mL, which are wrong, since a float has no digits left there.
+- **Should `#` begin a comment in the middle of a word?** It does, so without quotes `reach=Creek#2`
+  means the reach Creek, with no warning if there is one. It could need a space before it.
 - **Which reductions are "needed"?** Many sets of cuts meet a limit, so two are given: the smallest
   equal cut at every source, and the cuts that remove the least load. Neither knows what a cut costs.
 
@@ -29,7 +38,8 @@
   salinity then has no steady value.
 - A mistake in a line stops the reading there, but all unbalanced or cut-off reaches are listed.
 - Every command but `reaches` refuses a file that has no beds.
-- Several links between the same two places add up.
+- Several links between the same two places are separate channels. Their mixing adds up, and flows
+  in opposite directions both carry water, and don't cancel.
 - Beds tie if their exposures are within a billionth of each other and are printed the same. They
   keep their order in the file.
 - Shares are in hundredths of a percent, and spare hundredths go to those that rounding cost most.

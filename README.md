@@ -96,10 +96,11 @@ Only tested:
 - Reading the file.
 - The concentrations themselves, and that no runoff appears or vanishes: against the balance of each
   reach and of the whole estuary, sums done by hand and the textbook solution for a long channel.
+- The targeted cuts against nearby rivals, in exact arithmetic.
 - That a search for stations that's cut short does as well as taking the best one each time.
 - The printed reports. Those of generated estuaries are read back, the stations are compared with
   every other choice, and the estuary is solved again with the printed cuts made.
 
 With 200 each of sources, beds and stations, a command takes about 0.1 s for 10,000 branching
 reaches, and 1 to 2 s if they form a grid. With 1,000 each and 100,000 branching reaches it takes
-up to 4 s, but a grid that large takes minutes.
+up to 7 s, but a grid that large takes minutes. A hard choice of stations adds about 5 s.
