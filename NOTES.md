@@ -1,22 +1,8 @@
 # Notes
 
 ## Open questions about the spec
-- **What is a bed's exposure?** It's taken to be the higher of its dry and wet concentrations. An
-  average over the year would hide a bed that's only dirty after rain.
-- **What is a main source, and when does a station cover it?** A main source supplies at least a
-  tenth of the runoff at some bed, and a station covers it if it supplies a tenth of the runoff
-  there too. The lab can change the fraction.
-- **Is a source covered if it's only seen in one kind of weather?** It's taken to be, and the report
-  marks it "(dry only)" or "(wet only)". So the example with `--max 6` uses two visits, and neither
-  sees Septic tanks in wet weather, when they bring 69% of Mill Bank's runoff. Mill Ford would.
-  Covering each kind of weather separately would take more visits.
-- **Should a bed that's all but clean have main sources?** It does, however faint its runoff, so a
-  spare visit may go to one. A least level for beds would stop that. It would also hide shares below
-  about 1e-320 per 100 mL, which are wrong, since a float has no digits left there.
 - **Should `#` begin a comment in the middle of a word?** It does, so without quotes `reach=Creek#2`
   means the reach Creek, with no warning if there is one. It could need a space before it.
-- **Which reductions are "needed"?** Many sets of cuts meet a limit, so two are given: the smallest
-  equal cut at every source, and the cuts that remove the least load. Neither knows what a cut costs.
 
 ## Rules that must always hold
 1. A concentration is never negative, infinite or NaN.
@@ -26,8 +12,11 @@
    to what they contribute.
 5. No bed is ranked below one that's less exposed, unless they tie, and none is left out.
 6. Chosen stations are distinct, accessible and never more numerous than the lab allows. While
-   there's a visit to spare, no main source that an accessible station covers is left out.
+   there's a visit to spare, no main source goes unwatched in any weather in which an accessible
+   station covers it.
 7. The reductions, as printed, bring every bed within the limit in both dry and wet weather.
+8. The report never shows a source as simply covered when it's unwatched in a weather in which it's
+   main.
 
 ## Other rules that a user would notice
 - A line, and any comment on it, ends at LF, CR LF, CR or any other of Unicode's line endings.
@@ -40,14 +29,28 @@
 - Every command but `reaches` refuses a file that has no beds.
 - Several links between the same two places are separate channels. Their mixing adds up, and flows
   in opposite directions both carry water, and don't cancel.
+- A bed's exposure is the worse of its dry and wet concentrations.
 - Beds tie if their exposures are within a billionth of each other and are printed the same. They
   keep their order in the file.
 - Shares are in hundredths of a percent, and spare hundredths go to those that rounding cost most.
-  `--share` is compared with these rounded shares.
+- A source is main in a kind of weather if it then supplies `--share`, 10% by default, at some bed.
+  The rounded shares decide, at stations too, since staff can check those in `beds`.
+- A bed has main sources however faint its runoff is, since `--detection` keeps visits from traces.
 - A bed that no runoff reaches in some weather has no shares in that weather.
-- Dry and wet weather count alike when sources are weighed for stations and loads for cuts.
+- A main source needs cover in each kind of weather in which it's main, by one station or by
+  different ones.
+- Covering a source in one weather is worth what it brings to all the beds then, as a share of what
+  all sources bring there in both. That's taken to 12 decimals of a percent, is never nothing, and
+  counts once however many stations cover it.
+- The stations chosen are those that are worth most, and then the fewest. Any of several equal
+  choices may be given. They're listed by how much each adds to those before it.
+- "Covered by" has an entry for each weather in which the source is main: the chosen stations that
+  cover it then, or why none does. Two that differ are printed as `dry: …; wet: …`, and otherwise
+  the entry is printed once.
 - If the search for stations runs out of steps, after a few seconds, it gives the best choice that
   it has found and says so.
+- Both the smallest equal cut and the targeted cuts that remove the least load are given. Dry and
+  wet loads count alike.
 - A cut is the same in both kinds of weather, and reduces a source's load but not its water.
 - Cuts are in hundredths of a percent, and err on the safe side, so one above 99.99% is 100%. No
   targeted cut could be a hundredth smaller on its own.

@@ -13,7 +13,7 @@ stations, and works out the reductions that meet a limit.
 - `reaches` shows the salinity and runoff in each reach. Adjust the mixing rates until the
   salinities match the ones that you measure.
 - `beds` ranks the beds by the higher of their dry and wet concentrations, and gives each source's
-  contribution and share at each.
+  contribution and share at each. Shares aren't reliable below about 1e-300 per 100 mL.
 - `stations` picks at most `--max` accessible stations. A *main source* supplies at least 10% of the
   runoff at some bed (`--share`). A station *covers* it if, in the same weather, it supplies that
   share there too, and at least `--detection` per 100 mL (0 by default). The choice covers the main
