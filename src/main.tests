@@ -327,6 +327,34 @@ test "a comment that ends with a lone carriage return doesn't hide the next line
   })
 }
 
+test "a source in Creek#2 isn't put in Creek" with scenarios {
+  creeks = """
+    estuary salinity=34 decay=0
+    reach Creek volume=1000
+    reach "Creek#2" volume=1000
+    link Creek sea flow=0 mixing=10
+    link "Creek#2" sea flow=0 mixing=10
+    source Farm load=8.64e11 reach=Creek#2
+    bed Flats reach=Creek
+    bed Lease reach="Creek#2"
+    """
+
+  with_tool(() => {
+    expect run_command("beds -", input: creeks) == printed("""
+      Runoff per 100 mL, with beds ranked by their worse weather
+
+      Rank  Bed       Dry     Wet
+         1  Lease  100.00  100.00
+         2  Flats       0       0
+
+      Sources at Lease     Dry    Share     Wet    Share
+      Farm              100.00  100.00%  100.00  100.00%
+
+      No runoff reaches Flats.
+      """)
+  })
+}
+
 test "a missing file or a wrong command exits with 2" with scenarios {
   with_tool(() => {
     expect run_command("reaches x")
