@@ -43,6 +43,51 @@ test "whatever ends a line, the lines are read and numbered the same" (drawn: [(
   expect read_layout("{text}pond A") fails Mistake { line: 9, .. }
 }
 
+type Pieces = List<u8> where it.size <= 4
+
+test "a name is read whole wherever it stands, and only a comment is left out" (
+  drawn: Pieces,
+  drawn_comment: u8,
+) {
+  pieces = ["#", "#2", "é", "/", `"#"`, `" # "`, `"="`, `""`]
+  comments = ["", " #", " #2", "\t# it's \"small", "\u{a0}#x=1", "\n#bed A", "\n  #bed A"]
+  written = "Head{drawn.map(piece => pieces[piece % 8]).join("")}"
+  name = written.replace(`"`, "")
+  lines = """
+    reach volume=1 NAME
+    link NAME sea flow=0 mixing=1
+    link flow=0 mixing=1 sea NAME
+    river NAME flow=1 reach=NAME
+    source NAME load=1 reach=NAME
+    bed reach=NAME Lease-NAME
+    station NAME access=yes reach=NAME
+
+    """
+
+  if name == "Head" { return }  // The file already has that reach.
+  added = lines.replace("NAME", written).replace("\n", "{comments[drawn_comment % 7]}\n")
+  found = read_layout("{every_kind}\n{added}")
+  expect found.reaches[2].name == name and found.inflows[2].reach == 2
+  expect found.links[1].from == :reach(2) and found.links[2].to == :reach(2)
+  expect found.sources[1..] == [Source { name, reach: 2, load: amounts(1.0, 1.0) }]
+  expect found.beds[1..] == [Bed { name: "Lease-{name}", reach: 2 }]
+  expect found.stations[1..] == [Station { name, reach: 2, is_accessible: true }]
+}
+
+test "no keyword or value is accepted by dropping a number sign and what follows it" {
+  ending = each("#", "#2", "#rough")
+  at = each(0..8)
+  var lines = every_kind.lines().map(line => "{line}")
+  words = lines[at].words().map(word => "{word}")
+  for index, word in words {
+    if index > 0 and not word.has('=') { continue }
+    lines[at] = "{words[..index + 1].join(" ")}{ending} {words[index + 1..].join(" ")}"
+    expect read_layout(lines.join("\n")) fails Mistake { line, message }
+      and line == at + 1
+      and message.contains(ending)
+  }
+}
+
 // What's wrong with a ninth line.
 fn mistake_in(line: Str) -> Text {
   _ = read_layout("{every_kind}\n{line}") catch Mistake(mistake) {
