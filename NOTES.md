@@ -1,8 +1,7 @@
 # Notes
 
 ## Open questions about the spec
-- **Should `#` begin a comment in the middle of a word?** It does, so without quotes `reach=Creek#2`
-  means the reach Creek, with no warning if there is one. It could need a space before it.
+None.
 
 ## Rules that must always hold
 1. A concentration is never negative, infinite or NaN.
@@ -17,6 +16,7 @@
 7. The reductions, as printed, bring every bed within the limit in both dry and wet weather.
 8. The report never shows a source as simply covered when it's unwatched in a weather in which it's
    main.
+9. A name with `#` in its middle or at its end is never read as a shorter name.
 
 ## Other rules that a user would notice
 - A line, and any comment on it, ends at LF, CR LF, CR or any other of Unicode's line endings.

@@ -36,8 +36,11 @@ command or a file that can't be read, and 3 if the output couldn't be written.
     bed Flats reach=Mouth
     station Quay reach=Mouth access=yes
 
-Lines can be in any order, and `#` begins a comment. A flow, mixing rate, load or decay is either
-`DRY/WET` or one number for both.
+Lines can be in any order. A flow, mixing rate, load or decay is either `DRY/WET` or one number for
+both.
+
+Outside quotes, a `#` at the start of a line or after white space begins a comment. Anywhere else
+it's part of its word, so `Lease#4` and `"Lease #5"` are names, and `volume=1000#rough` is refused.
 
 | Line | Fields |
 |-|-|

@@ -355,6 +355,52 @@ test "a source in Creek#2 isn't put in Creek" with scenarios {
   })
 }
 
+test "a comment begins at the start of a line or after white space" with scenarios {
+  leases = """
+    #Leases are numbered.
+    estuary salinity=34 decay=0 #no die-off
+    reach Creek#2 volume=1000\t# it's "small
+    link Creek#2 sea flow=0 mixing=10
+    source Farm reach="Creek#2" load=864e9
+      #source Drain reach=Creek#2 load=864e9
+    bed Lease#4 reach=Creek#2
+    bed "Lease #5" reach=Creek#2
+    """
+
+  with_tool(() => {
+    expect run_command("beds -", input: leases) == printed("""
+      Runoff per 100 mL, with beds ranked by their worse weather
+
+      Rank  Bed          Dry     Wet
+         1  Lease#4   100.00  100.00
+         2  Lease #5  100.00  100.00
+
+      Sources at Lease#4     Dry    Share     Wet    Share
+      Farm                100.00  100.00%  100.00  100.00%
+
+      Sources at Lease #5     Dry    Share     Wet    Share
+      Farm                 100.00  100.00%  100.00  100.00%
+      """)
+  })
+}
+
+test "an unknown reach or a bad number is refused, number sign and all" with scenarios {
+  creek = """
+    estuary salinity=34 decay=0
+    reach Creek volume=1000
+    link Creek sea flow=0 mixing=10
+    source Farm reach=Creek load=864e9
+    bed Flats reach=Creek
+    """
+
+  with_tool(() => {
+    expect run_command("beds -", input: "{creek}#2")
+      == refused([`line 5: there's no reach "Creek#2"`])
+    expect run_command("beds -", input: creek.replace("1000", "1000#rough"))
+      == refused(["line 2: volume=1000#rough should be a number from 0 to 1e50"])
+  })
+}
+
 test "a missing file or a wrong command exits with 2" with scenarios {
   with_tool(() => {
     expect run_command("reaches x")

@@ -18,7 +18,7 @@ data Word { field: Text? = none, text: Text = "" }
 fn split_words(text: Str, line: Int) -> List<Word> {
   var words = List<Word>(), current: Word? = none, is_quoted = false
   for char in text.chars {
-    if not is_quoted and char == '#' { break }
+    if char == '#' and current is none { break }  // A comment can't begin inside a word.
     if not is_quoted and char.is_space() {
       if current.take() is some(word) { words.push(word) }
       continue

@@ -8,7 +8,7 @@ fn mistake_in(text: Str) -> Text {
 expect Statement.parse(each("", " \t", "# it's \"only\" a=comment"), 1) is none
 
 test "quotes protect spaces, equals signs and number signs" {
-  var statement = parsed(` bed  "Lease #4 = Smith's"  reach="Río Alto" x=1#note`)
+  var statement = parsed(` bed  "Lease #4 = Smith's"  reach="Río Alto" x=1 #note`)
   expect statement.keyword == "bed" and statement.names == ["Lease #4 = Smith's"]
   expect statement.take_field("reach") == "Río Alto"
   expect statement.take_field("x") == "1"
