@@ -1,8 +1,8 @@
-// Chooses the few sites that together cover the greatest weight of sources, by branch and bound.
+// Chooses the few sites that together cover the greatest weight of items, by branch and bound.
 part proofs/cover_bound, proofs/cover_search
 
-// `sources` are positions in the list of weights, without repeats.
-pub data Site { is_accessible: Bool, sources: List<Size> }
+// `items` are positions in the list of weights, without repeats.
+pub data Site { is_accessible: Bool, items: List<Size> }
 
 // `is_best` is false if the search ran out of effort before it had ruled out every other choice.
 pub data Choice { sites: List<Size>, is_best: Bool }
@@ -15,22 +15,22 @@ pub spec fn is_permitted(chosen: [Size], sites: [Site], allowed: Int) -> Bool {
     }
 }
 
-spec fn covers(sites: [Site], site: Size, source: Int) -> Bool {
-  site < sites.size and any covered in sites[site].sources { covered == source }
+spec fn covers(sites: [Site], site: Size, item: Int) -> Bool {
+  site < sites.size and any covered in sites[site].items { covered == item }
 }
 
-pub spec fn is_covered(source: Int, chosen: [Size], sites: [Site]) -> Bool {
-  any site in chosen { covers(sites, site, source) }
+pub spec fn is_covered(item: Int, chosen: [Size], sites: [Site]) -> Bool {
+  any site in chosen { covers(sites, site, item) }
 }
 
-// A source counts once, however many of the chosen sites cover it.
+// An item counts once, however many of the chosen sites cover it.
 pub spec fn weight_covered(chosen: [Size], sites: [Site], weights: [Size]) -> Int {
   claim result >= 0
 
   last = weights.last() else return 0
-  source = weights.size - 1
-  weight_covered(chosen, sites, weights[..source])
-    + if is_covered(source, chosen, sites) { last } else { 0 }
+  item = weights.size - 1
+  weight_covered(chosen, sites, weights[..item])
+    + if is_covered(item, chosen, sites) { last } else { 0 }
 }
 
 // More weight is better, and then fewer sites.
@@ -48,8 +48,8 @@ pub spec fn is_unbeaten(chosen: [Size], sites: [Site], weights: [Size], allowed:
 }
 
 pub spec fn adds_nothing(site: Size, chosen: [Size], sites: [Site], weights: [Size]) -> Bool {
-  every source, weight in weights {
-    if weight > 0 and covers(sites, site, source) { is_covered(source, chosen, sites) }
+  every item, weight in weights {
+    if weight > 0 and covers(sites, site, item) { is_covered(item, chosen, sites) }
   }
 }
 
@@ -60,7 +60,7 @@ data Branch {
   chosen: List<Size>,
   open: List<Size>,
   covered_weight: Int,
-  uncovered: List<Size>,  // Each source's weight, or 0 once it's covered.
+  uncovered: List<Size>,  // Each item's weight, or 0 once it's covered.
 }
 
 spec fn Branch.is_valid(self, problem: Problem) -> Bool {
@@ -74,26 +74,26 @@ spec fn Branch.is_valid(self, problem: Problem) -> Bool {
 }
 
 fn Branch.gain(self, site: Site) -> Int {
-  claim result == total_weight(site.sources, @uncovered)
+  claim result == total_weight(site.items, @uncovered)
 
-  site.sources.sum(source => Int(@uncovered[source]))
+  site.items.sum(item => Int(@uncovered[item]))
 }
 
-// Marks a site's sources as covered, and returns the weight of those that weren't already.
+// Marks a site's items as covered, and returns the weight of those that weren't already.
 fn mark_covered(edit uncovered: List<Size>, site: Site) -> Int {
   claim uncovered.size == (old uncovered).size
-  claim every source, weight in uncovered {
-    weight == if site.sources.has(source) { 0 } else { (old uncovered)[source] }
+  claim every item, weight in uncovered {
+    weight == if site.items.has(item) { 0 } else { (old uncovered)[item] }
   }
 
   claim result == (old uncovered).sum() - uncovered.sum()
 
   var weight = 0
-  for source in site.sources { weight += replace(edit uncovered[source], 0) }
+  for item in site.items { weight += replace(edit uncovered[item], 0) }
   weight
 }
 
-// Returns the weight of the sources that any open site could still cover.
+// Returns the weight of the items that any open site could still cover.
 fn Branch.weight_in_reach(self, sites: [Site]) -> Int {
   claim result == weight_covered(@open, sites, @uncovered)
 
@@ -120,7 +120,7 @@ fn Branch.split(edit self, site: Size, problem: Problem) -> Branch {
   proof left_and_covered(uncovered, @chosen + [site], sites, problem.weights)
 
   // A site that adds nothing to this one is useless beside it, and no better in its place.
-  @open.retain(other => other != site and sites[other].sources.any(source => uncovered[source] > 0))
+  @open.retain(other => other != site and sites[other].items.any(item => uncovered[item] > 0))
   Branch { chosen: @chosen + [site], open: @open, covered_weight, uncovered }
 }
 
@@ -223,7 +223,7 @@ fn Search.explore(edit self, take branch: Branch, problem: Problem) {
     }
 
     is_first = false
-    @effort_left -= branch.uncovered.size + branch.open.sum(site => 1 + sites[site].sources.size)
+    @effort_left -= branch.uncovered.size + branch.open.sum(site => 1 + sites[site].items.size)
     site = branch.open.max_by(site => branch.gain(sites[site]))
       else panic("a branch that may do better has an open site")
     spec whole = branch

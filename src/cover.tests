@@ -1,6 +1,6 @@
 import random
 
-fn site(take sources: List<Size>) -> Site { Site { is_accessible: true, sources } }
+fn site(take items: List<Size>) -> Site { Site { is_accessible: true, items } }
 
 // The widest site is a trap, since the other two cover everything.
 fn trap() -> List<Site> { [site([1, 2, 3, 4]), site([0, 1, 2]), site([3, 4, 5])] }
@@ -18,8 +18,8 @@ test "with no effort to spend, the choice is the greedy one, and says so" {
 
 fn weight_of(chosen: [Size], sites: [Site], weights: [Size]) -> Int {
   var total = 0
-  for source, weight in weights {
-    if chosen.any(at => sites[at].sources.has(source)) { total += weight }
+  for item, weight in weights {
+    if chosen.any(at => sites[at].items.has(item)) { total += weight }
   }
 
   total
@@ -35,7 +35,7 @@ test "no permitted choice covers more, or as much with fewer sites" (
   positions = List.filled_by(8, at => Size(at))
   sites = drawn.map(((access, some_bits, other_bits)) => Site {
     is_accessible: access % 5 != 4,
-    sources: positions.filter(source => ((some_bits & other_bits) >> source) % 2 == 1),
+    items: positions.filter(item => ((some_bits & other_bits) >> item) % 2 == 1),
   })
 
   weights = drawn_weights.map(weight => Size(weight))
@@ -57,7 +57,7 @@ test "a search that's cut short anywhere does as well as the greedy choice" (
   var rng = random.new(seed)
   positions = List.filled_by(10, at => Size(at))
   sites = positions.map(_ => site(positions.filter(_ => rng.below(4) == 0)))
-  weights = positions.map(at => Size(1024 + (1 << at)))  // No two sets of sources tie.
+  weights = positions.map(at => Size(1024 + (1 << at)))  // No two sets of items tie.
   allowed = 1 + rng.below(6)
 
   chosen = choose(sites, weights, allowed, effort: 2 * Int(effort)).sites

@@ -200,12 +200,12 @@ fn Survey.sites(self, stations: [Station]) -> List<Site> {
   claim result.size == stations.size
   claim every at, site in result {
     site.is_accessible == stations[at].is_accessible
-      and every source: Size { site.sources.has(source) == @covers(at, source) }
+      and every source: Size { site.items.has(source) == @covers(at, source) }
   }
 
   List.filled_by(stations.size, at => Site {
     is_accessible: stations[at].is_accessible,
-    sources: @covered[at].map(sighting => sighting.source),
+    items: @covered[at].map(sighting => sighting.source),
   })
 }
 

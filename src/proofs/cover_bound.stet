@@ -5,14 +5,14 @@ spec fn is_among(chosen: [Size], others: [Size]) -> Bool {
   every site in chosen { others.has(site) }
 }
 
-spec fn total_weight(sources: [Size], weights: [Size]) -> Int {
+spec fn total_weight(items: [Size], weights: [Size]) -> Int {
   claim result >= 0
 
-  sources.sum(source => Int(weights.get(source) else 0))
+  items.sum(item => Int(weights.get(item) else 0))
 }
 
 spec fn Branch.gain_at(self, site: Size, sites: [Site]) -> Int {
-  if site < sites.size { total_weight(sites[site].sources, @uncovered) } else { 0 }
+  if site < sites.size { total_weight(sites[site].items, @uncovered) } else { 0 }
 }
 
 // The open sites' gains, largest first.
@@ -35,8 +35,8 @@ spec fn Search.withstands(self, branch: Branch, gained: Int, added: Int) -> Bool
 }
 
 spec fn is_left_by(left: [Size], chosen: [Size], sites: [Site], weights: [Size]) -> Bool {
-  left.size == weights.size and every source, weight in weights {
-    left[source] == if is_covered(source, chosen, sites) { 0 } else { weight }
+  left.size == weights.size and every item, weight in weights {
+    left[item] == if is_covered(item, chosen, sites) { 0 } else { weight }
   }
 }
 
@@ -50,10 +50,10 @@ proof fn left_and_covered(left: [Size], chosen: [Size], sites: [Site], weights: 
   }
 }
 
-// Whether `wider` covers all that `chosen` does, apart from sources that weigh nothing.
+// Whether `wider` covers all that `chosen` does, apart from items that weigh nothing.
 spec fn covers_as_much(wider: [Size], chosen: [Size], sites: [Site], weights: [Size]) -> Bool {
-  every source, weight in weights {
-    if weight > 0 and is_covered(source, chosen, sites) { is_covered(source, wider, sites) }
+  every item, weight in weights {
+    if weight > 0 and is_covered(item, chosen, sites) { is_covered(item, wider, sites) }
   }
 }
 
@@ -78,7 +78,7 @@ proof fn adds_at_most_its_gain(
   require every other in chosen { other == site or rest.has(other) }
   claim weight_covered(chosen, sites, weights)
     <= weight_covered(rest, sites, weights)
-      + if site < sites.size { total_weight(sites[site].sources, weights) } else { 0 }
+      + if site < sites.size { total_weight(sites[site].items, weights) } else { 0 }
 
   if weights.size > 0 {
     adds_at_most_its_gain(site, rest, chosen, sites, weights[..weights.size - 1])
