@@ -16,8 +16,9 @@ stations, and works out the reductions that meet a limit.
   contribution and share at each. Shares aren't reliable below about 1e-300 per 100 mL.
 - `stations` picks at most `--max` accessible stations. A *main source* supplies at least 10% of the
   runoff at some bed (`--share`). A station *covers* it if, in the same weather, it supplies that
-  share there too, and at least `--detection` per 100 mL (0 by default). The choice covers the main
-  sources that together bring the most runoff to the beds, with the fewest stations.
+  share there too, and at least `--detection` per 100 mL (0 by default). A source needs cover in
+  each kind of weather in which it's main, and that cover is worth what it then brings to all the
+  beds. The choice is the one that's worth most, with the fewest stations.
 - `reductions` gives two ways to bring every bed within `--limit` in both kinds of weather: the
   smallest equal cut at every source, and the targeted cuts that remove the least load.
 

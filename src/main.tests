@@ -196,6 +196,21 @@ test "a visit goes to the source that brings more, however much a third one brin
   })
 }
 
+test "a spare visit goes to a source that's unwatched in one weather, however faint"
+    with scenarios {
+  // Buoy sees both sources in wet weather, but Drain swamps Farm's trace there in dry.
+  faint = fork.replace("864e8/", "1e-9/").replace("0/1728e8", "1728e8").replace("=no", "=yes")
+  with_tool(() => {
+    expect run_command("stations - --max 3", input: faint).stdout.starts_with("""
+      Chose 2 stations of at most 3
+
+      Station  Reach  Covers
+      Buoy     Mouth  Farm (wet only), Drain
+      Weir     Head   Farm
+      """)
+  })
+}
+
 test "reductions gives an equal and a targeted set of cuts" with scenarios {
   // Inner needs Farm cut to 100. That leaves 50 at Outer, so Drain's 100 has to be halved.
   with_tool(() => {

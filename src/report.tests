@@ -5,6 +5,7 @@ import ./helpers { level_file, random_file }
 import ./layout { Flow, Link, Place }
 import ./problems
 import ./reader
+import ./weather { ByWeather }
 
 // The words of each row in the table whose heading begins so, or no rows if there's no such table.
 fn rows_under(heading: Str, text: Str) -> List<List<Text>> {
@@ -118,22 +119,20 @@ fn StationModel.main(self) -> List<(Int, Weather)> {
   @layout.beds.flat_map(bed => @prominent(bed.reach, 0.0))
 }
 
-// The sources that each station covers.
-fn StationModel.covered(self) -> List<List<Int>> {
+// The sources that each station covers, and in which weather.
+fn StationModel.covered(self) -> List<List<(Int, Weather)>> {
   main = @main()
   @layout.stations.map(station => {
-    seen = @prominent(station.reach, @policy.detection_limit.value)
-    seen.filter(pair => main.has(pair)).map(((source, _)) => source)
+    @prominent(station.reach, @policy.detection_limit.value).filter(pair => main.has(pair))
   })
 }
 
-// What each source brings to all the beds, in both kinds of weather.
-fn StationModel.brought(self) -> List<F64> {
-  all_parts = @layout.beds.flat_map(bed => {
-    Weather.all.map(weather => each_alone(@layout, weather, bed.reach))
+// What each source brings to all the beds.
+fn StationModel.brought(self) -> ByWeather<List<F64>> {
+  by_weather(weather => {
+    all_parts = @layout.beds.map(bed => each_alone(@layout, weather, bed.reach))
+    List.filled_by(@layout.sources.size, source => all_parts.sum(parts => parts[source]))
   })
-
-  List.filled_by(@layout.sources.size, source => all_parts.sum(parts => parts[source]))
 }
 
 fn drawn_policy(seed: u32) -> Policy {
@@ -152,7 +151,8 @@ test "the main sources are printed largest first, with their shares at all the b
 
   brought = model.brought()
   for row in rows {
-    fraction = brought[position(row[0])] / brought.sum()
+    source = position(row[0])
+    fraction = (brought.dry[source] + brought.wet[source]) / (brought.dry + brought.wet).sum()
     expect (value_of(row[1]) - 100.0 * fraction).abs() < 0.01 + 1e-9
   }
 }
@@ -175,7 +175,7 @@ test "the printed stations are the best that are allowed, and cover what's said"
   expect chosen.size <= visits and chosen.sorted() == accessible.filter(at => chosen.has(at))
 
   for row in main_rows {
-    covering = chosen.filter(at => covered[at].has(position(row[0])))
+    covering = chosen.filter(at => covered[at].any(((source, _)) => source == position(row[0])))
     if covering.is_empty() {
       expect row[2] == "NOT"
     } else {
@@ -184,19 +184,31 @@ test "the printed stations are the best that are allowed, and cover what's said"
   }
 
   brought = model.brought()
+  rounding = 1e-12 * (brought.dry + brought.wet).sum()
   watched = watched_by(chosen, covered)
   for subset in 0..1 << covered.size {
     rival = accessible.filter(at => (subset >> at) % 2 == 1)
     if rival.size > visits { continue }
     theirs = watched_by(rival, covered)
-    expect theirs.keys().sum(source => brought[source])
-      <= watched.keys().sum(source => brought[source]) + 1e-12 * brought.sum()
+    expect worth(theirs, brought) <= worth(watched, brought) + rounding
     if theirs.has_all(watched) { expect theirs == watched and rival.size >= chosen.size }
+  }
+
+  // No station would have added more than one that's listed before it.
+  for at in 0..chosen.size {
+    for later in chosen[at + 1..] {
+      expect worth(watched_by(chosen[..at] + [later], covered), brought)
+        <= worth(watched_by(chosen[..at + 1], covered), brought) + rounding
+    }
   }
 }
 
-fn watched_by(chosen: [Size], covered: [List<Int>]) -> Set<Int> {
+fn watched_by(chosen: [Size], covered: [List<(Int, Weather)>]) -> Set<(Int, Weather)> {
   Set.of(chosen.flat_map(at => covered[at]))
+}
+
+fn worth(watched: Set<(Int, Weather)>, brought: ByWeather<List<F64>>) -> F64 {
+  watched.keys().sum(((source, weather)) => brought.during(weather)[source])
 }
 
 test "of separate coves the dirtiest are visited, however far apart their loads are" (

@@ -119,12 +119,32 @@ fn overall_runoff(beds: [BedExposure], source_count: Size) -> List<Amount> {
   })
 }
 
-// Both are its share of the runoff at all the beds. One is printed, and the other is compared.
+// Each source in each kind of weather is a separate item to cover.
+fn item_of(source: Size, weather: Weather) -> Size { 2 * source + Int(weather) }
+
+fn by_item<T>(source_count: Size, make: fn(Size, Weather) -> T) -> List<T> {
+  List.filled_by(2 * source_count, item => make(item / 2, Weather.all[item % 2]))
+}
+
+// Each item's share of what all the sources bring to all the beds, in both kinds of weather.
+fn item_shares(beds: [BedExposure], source_count: Size) -> List<FinePercent> {
+  claim result.size == 2 * source_count
+
+  runoff = by_item(source_count, (source, weather) => {
+    amount.total(beds.map(bed => bed.contributions.during(weather)[source]))
+  })
+
+  exposure.fine_shares(runoff) else List.filled(runoff.size, FinePercent(0))
+}
+
+// Both are its share of the runoff at all the beds. One is printed, and the other breaks its ties.
 pub data MainSource { source: Size, overall_share: Percent, fine_share: FinePercent }
 
 pub data Survey {
   main_sources: List<MainSource>,  // The largest is first.
-  covered: List<List<Sighting>>,   // The main sources that each of the layout's stations covers.
+  main: ByWeather<List<Bool>>,     // For each of the layout's sources, whether it's a main one.
+  item_shares: List<FinePercent>,
+  covered: List<List<Sighting>>,  // The main sources that each of the layout's stations covers.
 }
 
 fn at_stations(estuary: Estuary) -> List<Contributions> {
@@ -166,6 +186,12 @@ pub fn survey(estuary: Estuary, policy: Policy) -> Survey {
         or is_main(source, :wet, all_beds, policy.main_share))
   }
 
+  claim every source in 0..estuary.layout.sources.size {
+    every weather: Weather {
+      result.needs_cover(source, weather) == is_main(source, weather, all_beds, policy.main_share)
+    }
+  }
+
   // A station covers a source just when it can pick it out, in weather in which it's a main one.
   claim result.covered.size == estuary.layout.stations.size
   claim every station, place in at_stations(estuary) {
@@ -187,41 +213,63 @@ pub fn survey(estuary: Estuary, policy: Policy) -> Survey {
   main = by_weather(weather => main_during(weather, beds, source_count, policy.main_share))
   Survey {
     main_sources: list_main(main, overall_runoff(beds, source_count)),
+    main,
+    item_shares: item_shares(beds, source_count),
     covered: at_stations(estuary).map(place => sightings_at(place, main, policy)),
   }
 }
 
-spec fn Survey.covers(self, station: Int, source: Int) -> Bool {
-  @covered.get(station) is some(sightings)
-    and any sighting in sightings { sighting.source == source }
+spec fn Survey.needs_cover(self, source: Int, weather: Weather) -> Bool {
+  @main.during(weather).get(source) == true
+}
+
+spec fn Survey.covers(self, station: Int, source: Int, weather: Weather) -> Bool {
+  @covered.get(station) is some(sightings) and is_sighted(sightings, source, weather)
+}
+
+fn items_of(sightings: [Sighting]) -> List<Size> {
+  claim every source: Size {
+    every weather: Weather {
+      result.has(item_of(source, weather)) == is_sighted(sightings, source, weather)
+    }
+  }
+
+  sightings.flat_map(
+    sighting => sighting.weathers.map(weather => item_of(sighting.source, weather))
+  )
 }
 
 fn Survey.sites(self, stations: [Station]) -> List<Site> {
   claim result.size == stations.size
   claim every at, site in result {
-    site.is_accessible == stations[at].is_accessible
-      and every source: Size { site.items.has(source) == @covers(at, source) }
+    site.is_accessible == stations[at].is_accessible and every source: Size {
+      every weather: Weather {
+        site.items.has(item_of(source, weather)) == @covers(at, source, weather)
+      }
+    }
   }
 
   List.filled_by(stations.size, at => Site {
     is_accessible: stations[at].is_accessible,
-    items: @covered[at].map(sighting => sighting.source),
+    items: items_of(@covered[at]),
   })
 }
 
-// A main source is worth covering even if its fine share rounds to nothing.
+// A source is worth covering whenever it's main, even if its share then rounds to nothing.
 fn Survey.weights(self, source_count: Size) -> List<Size> {
-  claim result.size == source_count
-  claim every main in @main_sources { main.source < source_count and result[main.source] > 0 }
-  claim every source, weight in result {
-    weight == 0 or any main in @main_sources {
-      main.source == source and weight == max(main.fine_share.units, 1)
+  claim result.size == 2 * source_count
+  claim every source in 0..source_count {
+    every weather: Weather {
+      item = item_of(source, weather)
+      result[item]
+        == if @needs_cover(source, weather) { max(@item_shares[item].units, 1) } else { 0 }
     }
   }
 
-  var found = List.filled(source_count, Size(0))
-  for main in @main_sources { found[main.source] = max(main.fine_share.units, 1) }
-  found
+  by_item(source_count, (source, weather) => {
+    share = @item_shares[item_of(source, weather)]
+    Size(if @main.during(weather)[source] { max(share.units, 1) } else { 0 })
+  })
 }
 
 // Returns positions in the layout's list of stations.
@@ -232,12 +280,17 @@ pub fn choose_stations(estuary: Estuary, surveyed: Survey, max_stations: Size) -
     every earlier in 0..later { result.sites[earlier] != result.sites[later] }
   }
 
-  // While the lab has a visit to spare, no main source that it could watch goes unwatched.
+  // While the lab has a visit to spare, no main source goes unwatched in any weather in which the
+  // lab could watch it.
   claim if result.sites.size < max_stations {
-    every main in surveyed.main_sources {
-      every at, station in estuary.layout.stations {
-        if station.is_accessible and surveyed.covers(at, main.source) {
-          any chosen in result.sites { surveyed.covers(chosen, main.source) }
+    every source in 0..estuary.layout.sources.size {
+      every weather: Weather {
+        every at, station in estuary.layout.stations {
+          if surveyed.needs_cover(source, weather)
+              and station.is_accessible
+              and surveyed.covers(at, source, weather) {
+            any chosen in result.sites { surveyed.covers(chosen, source, weather) }
+          }
         }
       }
     }
