@@ -18,7 +18,9 @@ stations, and works out the reductions that meet a limit.
   runoff at some bed (`--share`). A station *covers* it if, in the same weather, it supplies that
   share there too, and at least `--detection` per 100 mL (0 by default). A source needs cover in
   each kind of weather in which it's main, and that cover is worth what it then brings to all the
-  beds. The choice is the one that's worth most, with the fewest stations.
+  beds. The choice is the one that's worth most, with the fewest stations. "Covered by" names the
+  chosen stations that cover a source when it's main, or says why there are none. If that depends on
+  the weather it gives both, as in `dry: Mill Ford, North Jetty; wet: Mill Ford`.
 - `reductions` gives two ways to bring every bed within `--limit` in both kinds of weather: the
   smallest equal cut at every source, and the targeted cuts that remove the least load.
 

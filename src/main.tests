@@ -196,6 +196,104 @@ test "a visit goes to the source that brings more, however much a third one brin
   })
 }
 
+test "with visits to spare, every main source is covered in each weather" with scenarios {
+  with_tool(() => {
+    expect run_command("stations heron --max 6") == printed("""
+      Chose 3 stations of at most 6
+
+      Station      Reach          Covers
+      Mill Ford    Mill Creek     Dairy farms (wet only), Sewage works (dry only), Septic tanks
+      North Jetty  North Channel  Dairy farms, Sewage works, Septic tanks (dry only), Storm drain (wet only)
+      South Slip   South Channel  Dairy farms (wet only), Sewage works, Marina
+
+      Main source   Share at all beds  Covered by
+      Dairy farms              42.77%  dry: North Jetty; wet: Mill Ford, North Jetty, South Slip
+      Septic tanks             28.95%  dry: Mill Ford, North Jetty; wet: Mill Ford
+      Sewage works             23.59%  dry: Mill Ford, North Jetty, South Slip; wet: North Jetty, South Slip
+      Storm drain               2.69%  North Jetty
+      Marina                    2.00%  South Slip
+      """)
+  })
+}
+
+test "with too few visits, a source's other weather can outweigh another source" with scenarios {
+  with_tool(() => {
+    expect run_command("stations heron --max 2") == printed("""
+      Chose 2 stations of at most 2
+
+      Station      Reach          Covers
+      Mill Ford    Mill Creek     Dairy farms (wet only), Sewage works (dry only), Septic tanks
+      North Jetty  North Channel  Dairy farms, Sewage works, Septic tanks (dry only), Storm drain (wet only)
+
+      Main source   Share at all beds  Covered by
+      Dairy farms              42.77%  dry: North Jetty; wet: Mill Ford, North Jetty
+      Septic tanks             28.95%  dry: Mill Ford, North Jetty; wet: Mill Ford
+      Sewage works             23.59%  dry: Mill Ford, North Jetty; wet: North Jetty
+      Storm drain               2.69%  North Jetty
+      Marina                    2.00%  NOT COVERED: needs more stations
+      """)
+  })
+}
+
+test "cover is worth only its own weather's runoff, and each gap has its reason" with scenarios {
+  coves = """
+    estuary salinity=34 decay=0
+    reach East volume=1000
+    reach West volume=1000
+    link East sea flow=0 mixing=10
+    link West sea flow=0 mixing=10
+    source Farm reach=East load=1728e8/4320e8
+    source Drain reach=West load=0/5184e8
+    bed "East Bed" reach=East
+    bed "West Bed" reach=West
+    station Slip reach=East access=yes
+    station Quay reach=West access=yes
+    """
+
+  with_tool(() => {
+    expect run_command("stations - --max 1 --detection 30", input: coves) == printed("""
+      Chose 1 station of at most 1
+
+      Station  Reach  Covers
+      Quay     West   Drain (wet only)
+
+      Main source  Share at all beds  Covered by
+      Farm                    53.85%  dry: NOT COVERED: no station can pick it out; wet: NOT COVERED: needs more stations
+      Drain                   46.15%  Quay
+      """)
+  })
+}
+
+test "a source that's only watched in dry weather isn't shown as simply covered" with scenarios {
+  creek = """
+    estuary salinity=34 decay=0
+    reach Creek volume=1000
+    reach Bay volume=1000
+    river Brook reach=Creek flow=1
+    link Creek Bay flow=1 mixing=0
+    link Bay sea flow=1 mixing=9
+    source Tanks reach=Creek load=864e8
+    source Drain reach=Bay load=0/16416e8
+    bed Bank reach=Creek
+    bed Flats reach=Bay
+    station Ford reach=Creek access=no
+    station Jetty reach=Bay access=yes
+    """
+
+  with_tool(() => {
+    expect run_command("stations - --max 2", input: creek) == printed("""
+      Chose 1 station of at most 2
+
+      Station  Reach  Covers
+      Jetty    Bay    Tanks (dry only), Drain (wet only)
+
+      Main source  Share at all beds  Covered by
+      Tanks                   53.66%  dry: Jetty; wet: NOT COVERED: only inaccessible stations can pick it out
+      Drain                   46.34%  Jetty
+      """)
+  })
+}
+
 test "a spare visit goes to a source that's unwatched in one weather, however faint"
     with scenarios {
   // Buoy sees both sources in wet weather, but Drain swamps Farm's trace there in dry.

@@ -7,7 +7,7 @@ import ./excess { Cut }
 import ./exposure { BedExposure, Percent }
 import ./layout { Layout, Source }
 import ./reduction { Plans }
-import ./sampling { Policy, Sighting, Survey }
+import ./sampling { Coverage, CoveredBy, Policy, Sighting, Survey }
 import ./solution
 import ./weather { Weather, by_weather }
 
@@ -81,19 +81,21 @@ fn sighting_text(sighting: Sighting, sources: [Source]) -> Text {
   if sighting.weathers is [only] { "{name} ({only.name} only)" } else { name }
 }
 
-// Names the chosen stations that cover a source, or says why there are none.
-fn coverage_text(source: Size, chosen: [Size], surveyed: Survey, layout: Layout) -> Text {
-  able = List
-    .filled_by(layout.stations.size, at => at)
-    .filter(at => surveyed.covered[at].any(sighting => sighting.source == source))
-  covering = chosen.filter(at => able.has(at))
-  if not covering.is_empty() {
-    return covering.map(at => layout.stations[at].name).join(", ")
+fn coverage_text(coverage: Coverage, layout: Layout) -> Text {
+  match coverage {
+    :covered(covering) => covering.map(at => layout.stations[at].name).join(", ")
+    :needs_more_stations => "NOT COVERED: needs more stations"
+    :only_inaccessible => "NOT COVERED: only inaccessible stations can pick it out"
+    :no_station => "NOT COVERED: no station can pick it out"
   }
+}
 
-  if able.is_empty() { return "NOT COVERED: no station can pick it out" }
-  if able.any(at => layout.stations[at].is_accessible) { return "NOT COVERED: needs more stations" }
-  "NOT COVERED: only inaccessible stations can pick it out"
+fn covered_by_text(covered_by: CoveredBy, layout: Layout) -> Text {
+  match covered_by {
+    :whenever_main(entry) => coverage_text(entry, layout)
+    :differs(entries) =>
+      "dry: {coverage_text(entries.dry, layout)}; wet: {coverage_text(entries.wet, layout)}"
+  }
 }
 
 pub fn stations(estuary: Estuary, policy: Policy, max_stations: Size) -> Text {
@@ -128,7 +130,7 @@ fn choice_text(choice: Choice, surveyed: Survey, layout: Layout, max_stations: S
     source_rows.push([
       layout.sources[main.source].name,
       percent(main.overall_share),
-      coverage_text(main.source, choice.sites, surveyed, layout),
+      covered_by_text(surveyed.covered_by(main.source, choice.sites, layout.stations), layout),
     ])
   }
 

@@ -174,13 +174,15 @@ test "the printed stations are the best that are allowed, and cover what's said"
     .filter(at => drawn.layout.stations[at].is_accessible)
   expect chosen.size <= visits and chosen.sorted() == accessible.filter(at => chosen.has(at))
 
+  main = model.main()
   for row in main_rows {
-    covering = chosen.filter(at => covered[at].any(((source, _)) => source == position(row[0])))
-    if covering.is_empty() {
-      expect row[2] == "NOT"
-    } else {
-      expect row[2..].join(" ") == covering.map(at => "t{at}").join(", ")
-    }
+    source = Int(position(row[0]))
+    entries = Weather.all
+      .filter(weather => main.has((source, weather)))
+      .map(weather => { entry_for((source, weather), chosen, accessible, covered) })
+
+    expect row[2..].join(" ")
+      == if entries is [dry, wet] and dry != wet { "dry: {dry}; wet: {wet}" } else { entries[0] }
   }
 
   brought = model.brought()
@@ -201,6 +203,19 @@ test "the printed stations are the best that are allowed, and cover what's said"
         <= worth(watched_by(chosen[..at + 1], covered), brought) + rounding
     }
   }
+}
+
+fn entry_for(
+  pair: (Int, Weather),
+  chosen: [Size],
+  accessible: [Size],
+  covered: [List<(Int, Weather)>],
+) -> Text {
+  names = chosen.filter(at => covered[at].has(pair)).map(at => "t{at}")
+  if not names.is_empty() { return names.join(", ") }
+  if accessible.any(at => covered[at].has(pair)) { return "NOT COVERED: needs more stations" }
+  if covered.all(pairs => not pairs.has(pair)) { return "NOT COVERED: no station can pick it out" }
+  "NOT COVERED: only inaccessible stations can pick it out"
 }
 
 fn watched_by(chosen: [Size], covered: [List<(Int, Weather)>]) -> Set<(Int, Weather)> {

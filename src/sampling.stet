@@ -308,3 +308,74 @@ pub fn choose_stations(estuary: Estuary, surveyed: Survey, max_stations: Size) -
   layout = estuary.layout
   cover.choose(surveyed.sites(layout.stations), surveyed.weights(layout.sources.size), max_stations)
 }
+
+// The chosen stations that cover a source in one kind of weather, or why there are none.
+pub type Coverage = covered(List<Size>) | needs_more_stations | only_inaccessible | no_station
+
+spec fn Coverage.holds(
+  self,
+  source: Int,
+  weather: Weather,
+  chosen: [Size],
+  surveyed: Survey,
+  stations: [Station],
+) -> Bool {
+  is_watched = any at in chosen { surveyed.covers(at, source, weather) }
+  is_seen = any at in 0..stations.size { surveyed.covers(at, source, weather) }
+  is_in_reach = any at, station in stations {
+    station.is_accessible and surveyed.covers(at, source, weather)
+  }
+
+  match self {
+    :covered(named) => is_watched and every at: Size {
+      named.has(at) == (chosen.has(at) and surveyed.covers(at, source, weather))
+    }
+    :needs_more_stations => not is_watched and is_in_reach
+    :only_inaccessible => not is_watched and not is_in_reach and is_seen
+    :no_station => not is_watched and not is_seen
+  }
+}
+
+fn Survey.coverage(
+  self,
+  source: Size,
+  weather: Weather,
+  chosen: [Size],
+  stations: [Station],
+) -> Coverage {
+  claim result.holds(source, weather, chosen, self, stations)
+
+  is_able = @covered.map(sightings => {
+    sightings.any(sighting => sighting.source == source and sighting.weathers.has(weather))
+  })
+
+  covering = chosen.filter(at => is_able[at])
+  if not covering.is_empty() { return :covered(covering) }
+
+  able = List.filled_by(stations.size, at => at).filter(at => is_able[at])
+  if able.is_empty() { return :no_station }
+  if able.any(at => stations[at].is_accessible) { :needs_more_stations } else { :only_inaccessible }
+}
+
+pub type CoveredBy = whenever_main(Coverage) | differs(ByWeather<Coverage>)
+
+pub fn Survey.covered_by(self, source: Size, chosen: [Size], stations: [Station]) -> CoveredBy {
+  // One entry never hides a kind of weather in which the source is main and it isn't true.
+  claim if result is :whenever_main(entry) {
+    every weather: Weather {
+      if @needs_cover(source, weather) { entry.holds(source, weather, chosen, self, stations) }
+    }
+  }
+
+  claim if result is :differs(entries) {
+    entries.dry != entries.wet and every weather: Weather {
+      @needs_cover(source, weather)
+        and entries.during(weather).holds(source, weather, chosen, self, stations)
+    }
+  }
+
+  found = by_weather(weather => @coverage(source, weather, chosen, stations))
+  if not @main.dry[source] { return :whenever_main(found.wet) }
+  if not @main.wet[source] or found.dry == found.wet { return :whenever_main(found.dry) }
+  :differs(found)
+}
