@@ -83,10 +83,14 @@ Proved, for every input:
 - **Main sources and cover.** Which sources are main, and which stations cover them in which
   weather, are just as described above.
 - **Stations.** Those chosen are distinct, accessible and no more than the maximum. If they're
-  fewer, they cover every main source that any accessible station does. Unless the search was cut
-  short, no permitted choice covers more, or as much with fewer stations. There a main source counts
-  for its share at all the beds, to 12 decimals of a percent, and never for nothing. Working out
-  that share is only tested.
+  fewer, no main source goes unwatched in any weather in which an accessible station covers it.
+  Unless the search was cut short, no permitted choice is worth more, or as much with fewer
+  stations. Covering a source in one weather counts once, for the share that it then brings of all
+  the beds' runoff in both, to 12 decimals of a percent, and never for nothing. Working out that
+  share, and the order of the stations, are only tested.
+- **Covered by.** An entry has just the chosen stations that cover the source, or the true reason
+  why none does. A source gets a single entry only if that's true in every weather in which it's
+  main, and two only if it's main in both and they differ. Putting them into words is only tested.
 - **Reductions.** Both sets of cuts bring every bed that's above the limit within it, in both kinds
   of weather, allowing a billionth of the limit. Neither the equal cut nor any one targeted cut
   could be 0.01% smaller, and no targeted cut falls on a source that reaches no such bed. These sums
@@ -99,7 +103,7 @@ Checked on every run:
   rounding and a millionth for error. If that can't be shown, the report says so.
 
 Only tested:
-- Reading the file.
+- Reading the file, including that a name with `#` in it is read whole.
 - The concentrations themselves, and that no runoff appears or vanishes: against the balance of each
   reach and of the whole estuary, sums done by hand and the textbook solution for a long channel.
 - The targeted cuts against nearby rivals, in exact arithmetic.

@@ -143,8 +143,8 @@ pub data MainSource { source: Size, overall_share: Percent, fine_share: FinePerc
 pub data Survey {
   main_sources: List<MainSource>,  // The largest is first.
   main: ByWeather<List<Bool>>,     // For each of the layout's sources, whether it's a main one.
-  item_shares: List<FinePercent>,
-  covered: List<List<Sighting>>,  // The main sources that each of the layout's stations covers.
+  item_shares: List<FinePercent>,  // At the positions that `item_of` gives.
+  covered: List<List<Sighting>>,   // The main sources that each of the layout's stations covers.
 }
 
 fn at_stations(estuary: Estuary) -> List<Contributions> {
@@ -227,10 +227,15 @@ spec fn Survey.covers(self, station: Int, source: Int, weather: Weather) -> Bool
   @covered.get(station) is some(sightings) and is_sighted(sightings, source, weather)
 }
 
+// Unlike `item_of` this can't overflow, so a claim can use it for every source.
+spec fn has_item(items: [Size], source: Int, weather: Weather) -> Bool {
+  any item in items { item == 2 * source + Int(weather) }
+}
+
 fn items_of(sightings: [Sighting]) -> List<Size> {
   claim every source: Size {
     every weather: Weather {
-      result.has(item_of(source, weather)) == is_sighted(sightings, source, weather)
+      has_item(result, source, weather) == is_sighted(sightings, source, weather)
     }
   }
 
@@ -244,7 +249,7 @@ fn Survey.sites(self, stations: [Station]) -> List<Site> {
   claim every at, site in result {
     site.is_accessible == stations[at].is_accessible and every source: Size {
       every weather: Weather {
-        site.items.has(item_of(source, weather)) == @covers(at, source, weather)
+        has_item(site.items, source, weather) == @covers(at, source, weather)
       }
     }
   }
