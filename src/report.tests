@@ -244,6 +244,26 @@ test "of separate coves the dirtiest are visited, however far apart their loads 
   expect rows_under("Main source", text).map(row => loads[position(row[0])]) == largest_first
 }
 
+test "a cove is worth what reaches its beds in the weather in which its source is detected" (
+  seed: u32,
+  visits: Visits,
+) {
+  var rng = random.new(seed), file = "estuary salinity=35 decay=0\n", worths = List<Int>()
+  for at in 0..6 {
+    (dry, wet, bed_count) = (rng.below(100), rng.below(100), 1 + rng.below(3))
+    file.add("reach r{at} volume=1\nlink r{at} sea flow=0 mixing=1\n")
+    file.add("source s{at} reach=r{at} load={864 * dry}e6/{864 * wet}e6\n")
+    file.add("station t{at} reach=r{at} access=yes\n")
+    for bed in 0..bed_count { file.add("bed b{at}-{bed} reach=r{at}\n") }
+    worths.push(bed_count * [dry, wet].filter(level => level >= 40).sum())
+  }
+
+  policy = Policy { main_share: 10, detection_limit: Amount(40.0) }
+  text = stations(problems.read_estuary(file), policy, visits)
+  expect rows_under("Station", text).map(row => worths[position(row[0])])
+    == worths.filter(value => value > 0).sorted_by(value => -value).first_items(visits)
+}
+
 type Level = Int where 1 <= it <= 1000
 
 test "beds that are equally exposed keep their order" (seed: u32, level: Level) {
