@@ -17,6 +17,13 @@ None.
 8. The report never shows a source as simply covered when it's unwatched in a weather in which it's
    main.
 9. A name with `#` in its middle or at its end is never read as a shorter name.
+10. The chosen measures are distinct, and never cost more than the budget.
+11. A bed is shown as within the limit just when the measures' cuts, as printed, keep it within in
+    both kinds of weather.
+12. Unless the report says that the search was cut short, no affordable choice of measures has more
+    beds within the limit, or as many for less money.
+13. Even if it was cut short, no chosen measure could be dropped without losing a bed, and no bed
+    "needs more budget" if all the measures together are affordable.
 
 ## Other rules that a user would notice
 - A line, and any comment on it, ends at LF, CR LF, CR or any other of Unicode's line endings.
@@ -51,8 +58,14 @@ None.
   it has found and says so.
 - Both the smallest equal cut and the targeted cuts that remove the least load are given. Dry and
   wet loads count alike.
-- A cut is the same in both kinds of weather, and reduces a source's load but not its water.
-- Cuts are in hundredths of a percent, and err on the safe side, so one above 99.99% is 100%. No
-  targeted cut could be a hundredth smaller on its own.
+- A cut from `reductions` is the same in both kinds of weather. Any cut reduces a source's load but
+  not its water.
+- Cuts from `reductions` are in hundredths of a percent, and err on the safe side, so one above
+  99.99% is 100%. No targeted cut could be a hundredth smaller on its own.
+- Measures on one source compound exactly, and the result is rounded down once, so it's only 100% if
+  one of them is.
+- A cost or a budget may be written like any other number, as in `2.5e5`, so long as it's whole.
+- The search for measures is limited by steps and not by the clock, so a file gets the same answer
+  on every machine.
 - A bed on the limit meets it, as does one that's over by less than a billionth of it.
 - A source on the detection limit is seen, as is one that's short of it by less than a billionth.
