@@ -37,3 +37,12 @@ station "Mill Ford"    reach="Mill Creek"    access=yes
 station "Basin Buoy"   reach=Basin           access=no  # needs a boat
 station "North Jetty"  reach="North Channel" access=yes
 station "South Slip"   reach="South Channel" access=yes
+
+measure "Stream fencing" source="Dairy farms"  cut=70/45 cost=90000
+measure "Slurry stores"  source="Dairy farms"  cut=10/50 cost=350000
+measure "Farm wetlands"  source="Dairy farms"  cut=80/60 cost=600000
+measure "UV treatment"   source="Sewage works" cut=99/90 cost=250000
+measure "Tank repairs"   source="Septic tanks" cut=60/40 cost=40000
+measure "Mains sewer"    source="Septic tanks" cut=95    cost=900000
+measure Pump-out         source=Marina         cut=80    cost=15000
+measure "Storm tank"     source="Storm drain"  cut=0/70  cost=200000

@@ -1,5 +1,6 @@
 // An estuary as the staff describe it. A `reach` field is a position in the list of reaches.
 import ./amount { Amount }
+import ./excess { Cut }
 import ./weather { ByWeather }
 
 // In m³/s. It's an exact decimal, so that flows of 0.1 and 0.2 balance one of 0.3.
@@ -27,6 +28,11 @@ pub data Source { name: Text, reach: Size, load: ByWeather<Amount> }  // organis
 pub data Bed { name: Text, reach: Size }
 pub data Station { name: Text, reach: Size, is_accessible: Bool }
 
+pub type Cost = Int where 0 <= it <= 1_000_000_000_000
+
+// A project that removes part of a source's load. `source` is a position in the list of sources.
+pub data Measure { name: Text, source: Size, cut: ByWeather<Cut>, cost: Cost }
+
 pub data Layout {
   sea_salinity: Amount,
   reaches: List<Reach> = [],
@@ -35,4 +41,5 @@ pub data Layout {
   sources: List<Source> = [],
   beds: List<Bed> = [],
   stations: List<Station> = [],
+  measures: List<Measure> = [],
 }

@@ -1,12 +1,14 @@
 // Reads an estuary file, whose format is in README.md. Its lines can be in any order.
 import ./amount { Amount }
-import ./layout { Bed, Flow, Inflow, Layout, Link, Place, Reach, Source, Station }
+import ./excess { Cut }
+import ./exposure { Percent }
+import ./layout { Bed, Cost, Flow, Inflow, Layout, Link, Measure, Place, Reach, Source, Station }
 import ./statement { Mistake, Statement }
 import ./weather { ByWeather }
 
 const sea_name = "sea"
 
-type Keyword = estuary | reach | link | river | source | bed | station
+type Keyword = estuary | reach | link | river | source | bed | station | measure
 
 // The file lacks a kind of line that every file needs.
 pub data Missing { keyword: Text }
@@ -54,10 +56,30 @@ fn take_signed_flows(edit statement: Statement, field: Str) -> ByWeather<Flow> {
   })
 }
 
+fn take_cuts(edit statement: Statement, field: Str) -> ByWeather<Cut> {
+  take_pair(edit statement, field, "a percentage from 0 to 100 with at most 2 decimals", text => {
+    Cut.of(try Percent.read(text))
+  })
+}
+
+type WholeNumber = Decimal(0)
+
+// Accepts an exponent, as in 2.5e5, but never rounds.
+pub fn parse_whole(text: Str) -> Int? { WholeNumber.read(text)?.units }
+
+fn parse_cost(text: Str) -> Cost? { Cost.of(try parse_whole(text)) }
+
+fn take_cost(edit statement: Statement, field: Str) -> Cost {
+  text = statement.take_field(field)
+  parse_cost(text)
+    else fail statement.mistake("{field}={text} should be a whole number from 0 to 1e12")
+}
+
 type Reader {
   layout: Layout,
   usual_decay: ByWeather<Amount>,
   reach_by_name: Map<Text, Size> = Map(),
+  source_by_name: Map<Text, Size> = Map(),
   line_by_name: Map<(Text, Text), Int> = Map(),  // The key is a keyword and a name.
 }
 
@@ -129,6 +151,7 @@ fn Reader.add_river(edit self, edit statement: Statement) {
 fn Reader.add_source(edit self, edit statement: Statement) {
   name = @new_name(statement)
   reach = @take_reach(edit statement)
+  @source_by_name[name] = @layout.sources.size
   @layout.sources.push(Source { name, reach, load: take_amounts(edit statement, "load") })
   if statement.has("flow") {
     @layout.inflows.push(Inflow { reach, flow: take_flows(edit statement, "flow") })
@@ -151,6 +174,15 @@ fn Reader.add_station(edit self, edit statement: Statement) {
   @layout.stations.push(Station { name, reach, is_accessible: access == "yes" })
 }
 
+fn Reader.add_measure(edit self, edit statement: Statement) {
+  name = @new_name(statement)
+  source_name = statement.take_field("source")
+  source = @source_by_name.get(source_name)
+    else fail statement.mistake("there's no source \"{source_name}\"")
+  cut = take_cuts(edit statement, "cut")
+  @layout.measures.push(Measure { name, source, cut, cost: take_cost(edit statement, "cost") })
+}
+
 fn Reader.add(edit self, keyword: Keyword, take statement: Statement) {
   match keyword {
     :estuary => fail statement.mistake("there can only be one estuary line")
@@ -160,6 +192,7 @@ fn Reader.add(edit self, keyword: Keyword, take statement: Statement) {
     :source => @add_source(edit statement)
     :bed => @add_bed(edit statement)
     :station => @add_station(edit statement)
+    :measure => @add_measure(edit statement)
   }
 
   statement.finish()
@@ -194,8 +227,8 @@ pub fn read_layout(text: Str) -> Layout {
     else fail Missing { keyword: "estuary" }
   var reader = Reader(statements.remove(header).1)
 
-  // Reaches go first, since the other lines refer to them.
-  statements.sort_by(((keyword, _)) => keyword != :reach)
+  // Reaches go first, since the other lines refer to them, and measures go after their sources.
+  statements.sort_by(((keyword, _)) => (keyword != :reach, keyword == :measure))
   for (keyword, statement) in take statements { reader.add(keyword, statement) }
   if reader.layout.reaches.is_empty() { fail Missing { keyword: "reach" } }
   reader.layout

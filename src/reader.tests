@@ -2,6 +2,7 @@ const every_kind = """
   link Head sea flow=-0.5/2.5 mixing=4
   estuary salinity=34 decay=1/0.5
   river Avon reach=Head flow=1/2
+  measure Fence source="Top Farm" cut=70/12.25 cost=9000
   source "Top Farm" reach=Pool load=1e9/4e10 flow=0/0.5
   bed Head reach=Pool
   station Pier reach=Head access=no
@@ -28,10 +29,13 @@ test "every kind of line is read, in any order" {
     sources: [Source { name: "Top Farm", reach: 1, load: amounts(1e9, 4e10) }],
     beds: [Bed { name: "Head", reach: 1 }],
     stations: [Station { name: "Pier", reach: 0, is_accessible: false }],
+    measures: [
+      Measure { name: "Fence", source: 0, cut: ByWeather { dry: 70, wet: 12.25 }, cost: 9000 },
+    ],
   }
 }
 
-test "whatever ends a line, the lines are read and numbered the same" (drawn: [(u8, Bool); 8]) {
+test "whatever ends a line, the lines are read and numbered the same" (drawn: [(u8, Bool); 9]) {
   endings = ["\n", "\r\n", "\r", "\u{b}", "\u{c}", "\u{85}", "\u{2028}", "\u{2029}"]
   var text = ""
   for at, line in every_kind.lines() {
@@ -40,7 +44,7 @@ test "whatever ends a line, the lines are read and numbered the same" (drawn: [(
   }
 
   expect read_layout(text) == read_layout(every_kind)
-  expect read_layout("{text}pond A") fails Mistake { line: 9, .. }
+  expect read_layout("{text}pond A") fails Mistake { line: 10, .. }
 }
 
 type Pieces = List<u8> where it.size <= 4
@@ -61,6 +65,7 @@ test "a name is read whole wherever it stands, and only a comment is left out" (
     source NAME load=1 reach=NAME
     bed reach=NAME Lease-NAME
     station NAME access=yes reach=NAME
+    measure NAME cut=1 cost=1 source=NAME
 
     """
 
@@ -72,11 +77,12 @@ test "a name is read whole wherever it stands, and only a comment is left out" (
   expect found.sources[1..] == [Source { name, reach: 2, load: amounts(1.0, 1.0) }]
   expect found.beds[1..] == [Bed { name: "Lease-{name}", reach: 2 }]
   expect found.stations[1..] == [Station { name, reach: 2, is_accessible: true }]
+  expect found.measures[1].name == name and found.measures[1].source == 1
 }
 
 test "no keyword or value is accepted by dropping a number sign and what follows it" {
   ending = each("#", "#2", "#rough")
-  at = each(0..8)
+  at = each(0..9)
   var lines = every_kind.lines().map(line => "{line}")
   words = lines[at].words().map(word => "{word}")
   for index, word in words {
@@ -88,10 +94,10 @@ test "no keyword or value is accepted by dropping a number sign and what follows
   }
 }
 
-// What's wrong with a ninth line.
+// What's wrong with a tenth line.
 fn mistake_in(line: Str) -> Text {
   _ = read_layout("{every_kind}\n{line}") catch Mistake(mistake) {
-    expect mistake.line == 9
+    expect mistake.line == 10
     return mistake.message
   }
 
@@ -100,11 +106,11 @@ fn mistake_in(line: Str) -> Text {
 
 test "mistakes in names" {
   expect mistake_in("pond A")
-    == `"pond" should be one of estuary, reach, link, river, source, bed, station`
+    == `"pond" should be one of estuary, reach, link, river, source, bed, station, measure`
   expect mistake_in("estuary salinity=1 decay=1") == "there can only be one estuary line"
   expect mistake_in("reach sea volume=1") == `a reach can't be named "sea"`
   expect mistake_in("station Pier reach=Pool access=yes")
-    == `there's already a station "Pier", on line 6`
+    == `there's already a station "Pier", on line 7`
   expect mistake_in("bed Long Bank reach=Head") == "a bed has one name, in quotes if it has spaces"
   expect mistake_in("bed A reach=head") == `there's no reach "head"`
   expect mistake_in("link Head flow=0 mixing=1")
@@ -137,6 +143,35 @@ test "a link's flow is limited in both directions" {
   flow = each("9000000000.000000001", "-9000000000.000000001")
   expect mistake_in("link Head Pool flow={flow} mixing=0").starts_with("flow={flow} should be")
   expect mistake_in("link Head Pool flow=9e9/-9e9 mixing=0") == "nothing"
+}
+
+test "a measure needs a new name, a known source and all three fields" {
+  expect mistake_in(`measure Fence source="Top Farm" cut=1 cost=1`)
+    == `there's already a measure "Fence", on line 4`
+  expect mistake_in("measure A source=Avon cut=1 cost=1") == `there's no source "Avon"`
+  expect mistake_in("measure A cut=1 cost=1") == "this measure line needs source="
+  expect mistake_in(`measure A source="Top Farm" cost=1`) == "this measure line needs cut="
+  expect mistake_in(`measure A source="Top Farm" cut=1`) == "this measure line needs cost="
+}
+
+test "a cut is a percentage, and is never rounded" {
+  cut = each("-0.01", "100.01", "50/100.01", "12.345", "50%", "nan", "", "1/", "1/2/3")
+  expect mistake_in("measure A source=\"Top Farm\" cut={cut} cost=1")
+    == "cut={cut} should be a percentage from 0 to 100 with at most 2 decimals, "
+      + "or two of them as DRY/WET"
+}
+
+test "a cost is one whole number, from 0 to 1e12" {
+  cost = each("-1", "0.5", "1000000000001", "999999999999.00001", "1e30", "1/2", "1,000", "")
+  expect mistake_in("measure A source=\"Top Farm\" cut=1 cost={cost}")
+    == "cost={cost} should be a whole number from 0 to 1e12"
+}
+
+test "cuts and costs are accepted up to the ends of their ranges" {
+  (written, cost) = each(("0", 0), ("2.5e5", 250_000), ("1e12", 1_000_000_000_000))
+  found = read_layout("{every_kind}\nmeasure A source=\"Top Farm\" cut=0/100 cost={written}")
+  expect found.measures[1]
+    == Measure { name: "A", source: 0, cut: ByWeather { dry: 0, wet: 100 }, cost }
 }
 
 expect read_layout("") fails Missing { keyword: "estuary" }
