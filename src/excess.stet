@@ -172,3 +172,26 @@ pub fn Excess.ease(self, edit cuts: List<Cut>, goals: [Cut], order: [Size]) {
   var totals = @rows.map(row => total_kept(row, cuts))
   for source in order { @ease_one(edit cuts, edit totals, source, goals[source]) }
 }
+
+// What's kept of each row of burdens, under cuts that change one at a time.
+pub type Ledger {
+  pub readonly rows: List<List<Burden>>,
+  pub readonly cuts: List<Cut>,
+  totals: List<i128>,
+}
+
+// Starts with nothing cut.
+pub fn Ledger.new(take rows: List<List<Burden>>, source_count: Size) -> Ledger {
+  cuts = List<Cut>.filled(source_count, 0)
+  totals = rows.map(row => total_kept(row, cuts))
+  Ledger { rows, cuts, totals }
+}
+
+pub fn Ledger.set_cut(edit self, source: Size, cut: Cut) {
+  eased = @cuts[source].units - cut.units
+  @cuts[source] = cut
+  for at, edit total in @totals { total += i128(@rows[at][source]) * eased }
+}
+
+// How far a row is above the limit, as a Burden times 10,000. It's 0 or less if the row is within.
+pub fn Ledger.overshoot(self, row: Size) -> i128 { @totals[row] - allowance }
