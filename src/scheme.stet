@@ -7,7 +7,19 @@ import ./exposure { BedExposure }
 import ./layout { Measure }
 import ./weather { ByWeather, Weather, by_weather }
 
-pub data Problem { beds: [BedExposure], limit: Amount, source_count: Size, measures: [Measure] }
+pub type Budget = Int where it >= 0
+
+pub data Problem {
+  beds: [BedExposure],
+  limit: Amount,
+  source_count: Size,
+  measures: [Measure],
+  budget: Budget? = none,
+}
+
+pub fn Problem.affords(self, cost: Int) -> Bool {
+  if @budget is some(budget) { cost <= budget } else { true }
+}
 
 pub data Score { beds_within: Int, cost: Int, measure_count: Int }
 
