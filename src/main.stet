@@ -5,16 +5,30 @@ import ./amount { Amount }
 import ./estuary { Estuary }
 import ./exposure { Percent }
 import ./problems
+import ./reader
 import ./report
 import ./sampling { Policy }
+import ./scheme { Budget }
 
 // Solves the steady spread of runoff through an estuary, in dry and wet weather. FILE describes the
 // estuary, or is - for standard input.
+//
+// A measure is a project that removes a percentage of a source's load, as DRY/WET or one number:
+//
+// measure "UV treatment" source="Sewage works" cut=99/90 cost=250000
+//
+// Those on one source compound, so two of 50% make 75%, rounded down to a hundredth of a percent.
+//
+// `measures` takes the affordable choice with the most beds within the limit in both kinds of
+// weather, then the lowest cost, and then the fewest measures. It lists them, their combined cuts,
+// each bed's levels now and after, and whether more budget would help a bed that stays above. With
+// over 20 measures or 50 beds the search may be cut short, and the report then says so.
 type Command =
   | reaches(file: cli.FileOrDash)             // show the salinity and runoff in each reach
   | beds(file: cli.FileOrDash)                // rank the beds, and show each source's share at each
   | stations(file: cli.FileOrDash, Sampling)  // pick stations that cover the main sources
   | reductions(file: cli.FileOrDash, Target)  // find the cuts in load that meet a limit
+  | measures(file: cli.FileOrDash, Funding)   // pick measures to bring the most beds within a limit
 
 type Share = Percent where 0 < it <= 100, "must be above 0, and at most 100"
 type Concentration = F64 where it >= 0.0, "can't be negative"
@@ -29,8 +43,33 @@ data Target {
   limit: Concentration,  // the most runoff that a bed may have, per 100 mL
 }
 
+data Funding {
+  limit: Concentration,  // the most runoff that a bed may have, per 100 mL
+  budget: Funds?,        // the most that the measures may cost, with no ceiling if it's left out
+}
+
+// A budget is written as a cost is, but can be of any size.
+type Funds { ceiling: Budget }
+
+Funds is Shown {
+  fn text(self) -> Text { "{@ceiling}" }
+}
+
+Funds is FromText {
+  misfit = "must be a whole number, 0 or more"
+
+  fn read(text: Str) -> Funds? {
+    if reader.parse_whole(text) is some(whole) { return Funds { ceiling: try Budget.of(whole) } }
+
+    // A total cost is an Int, so a larger budget affords just what the largest Int does.
+    number = try text.to_float()
+    if number >= F64(Int.max_value()) { Funds { ceiling: Int.max_value() } } else { none }
+  }
+}
+
 Command is cli.Cli
 Target is cli.Cli { limit as "--limit LEVEL" }
+Funding is cli.Cli { limit as "--limit LEVEL", budget as "--budget N" }
 
 Sampling is cli.Cli {
   max as "--max N", share as "--share PERCENT", detection as "--detection LEVEL"
@@ -61,6 +100,8 @@ fn run(command: Command) -> Text {
       report.stations(load_with_beds(file), policy, options.max)
     }
     :reductions(file, target) => report.reductions(load_with_beds(file), Amount(target.limit))
+    :measures(file, options) =>
+      report.measures(load_with_beds(file), Amount(options.limit), options.budget?.ceiling)
   }
 }
 

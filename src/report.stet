@@ -5,11 +5,15 @@ import ./cover { Choice }
 import ./estuary { Estuary }
 import ./excess { Cut }
 import ./exposure { BedExposure, Percent }
+import ./funding { Proposal, Verdict }
 import ./layout { Layout, Source }
 import ./reduction { Plans }
 import ./sampling { Coverage, CoveredBy, Policy, Sighting, Survey }
+import ./scheme { Budget, Problem }
 import ./solution
 import ./weather { Weather, by_weather }
+
+const cut_short_line = "The search was cut short, so a better choice may exist.\n"
 
 // A table whose first column is names, and whose others are numbers.
 fn number_table(rows: [List<Text>]) -> Text {
@@ -112,9 +116,7 @@ pub fn stations(estuary: Estuary, policy: Policy, max_stations: Size) -> Text {
 fn choice_text(choice: Choice, surveyed: Survey, layout: Layout, max_stations: Size) -> Text {
   var text =
     "Chose {choice.sites.size.with_noun("station", "stations")} of at most {max_stations}\n"
-  if not choice.is_best {
-    text.add("The search was cut short, so a better choice may exist.\n")
-  }
+  if not choice.is_best { text.add(cut_short_line) }
 
   var station_rows: List<List<Text>> = [["Station", "Reach", "Covers"]]
   for at in choice.sites {
@@ -197,4 +199,77 @@ fn plans_text(plans: Plans, ranked: [BedExposure], sources: [Source]) -> Text {
   )
 
   "{text}\n{cuts_table(sources, plans)}\n{outcome_table(ranked, plans)}"
+}
+
+fn chosen_table(proposal: Proposal, layout: Layout) -> Text {
+  var rows: List<List<Text>> = [["Measure", "Source", "Cost"]]
+  for at, measure in layout.measures {
+    if proposal.chosen[at] {
+      rows.push([measure.name, layout.sources[measure.source].name, "{measure.cost}"])
+    }
+  }
+
+  unicode.format_table(rows, [:left, :left, :right])
+}
+
+fn combined_cuts_table(proposal: Proposal, layout: Layout) -> Text {
+  var has_measure = List.filled(layout.sources.size, false)
+  for at, measure in layout.measures {
+    if proposal.chosen[at] { has_measure[measure.source] = true }
+  }
+
+  var rows: List<List<Text>> = [["Source", "Dry cut", "Wet cut"]]
+  for at, source in layout.sources {
+    if has_measure[at] {
+      rows.push([source.name, percent(proposal.cuts.dry[at]), percent(proposal.cuts.wet[at])])
+    }
+  }
+
+  number_table(rows)
+}
+
+table verdict_text(verdict: Verdict) -> Str {
+  :already_within       => "already within"
+  :brought_within       => "brought within"
+  :needs_more_budget    => "ABOVE: needs more budget"
+  :beyond_every_measure => "ABOVE: even with every measure"
+}
+
+fn verdicts_table(proposal: Proposal, ranked: [BedExposure]) -> Text {
+  var rows: List<List<Text>> = [["Bed", "Dry now", "Dry after", "Wet now", "Wet after", "Result"]]
+  for at, bed in ranked {
+    rows.push([
+      bed.name,
+      number(bed.total.dry),
+      number(reduction.remaining(bed.contributions.dry, proposal.cuts.dry)),
+      number(bed.total.wet),
+      number(reduction.remaining(bed.contributions.wet, proposal.cuts.wet)),
+      verdict_text(proposal.verdicts[at]),
+    ])
+  }
+
+  unicode.format_table(rows, [:left, :right, :right, :right, :right])
+}
+
+pub fn measures(estuary: Estuary, limit: Amount, budget: Budget?) -> Text {
+  layout = estuary.layout
+  ranked = exposure.ranked_beds(estuary)
+  source_count = layout.sources.size
+  problem = Problem { beds: ranked, limit, source_count, measures: layout.measures, budget }
+  proposal_text(funding.propose(problem), ranked, layout, limit)
+}
+
+fn proposal_text(proposal: Proposal, ranked: [BedExposure], layout: Layout, limit: Amount) -> Text {
+  above_now = proposal.verdicts.count(verdict => verdict != :already_within)
+  above_after = above_now - proposal.verdicts.count(verdict => verdict == :brought_within)
+  chosen_count = proposal.chosen.count(is_chosen => is_chosen)
+
+  var text = "Beds above the limit of {limit.value} per 100 mL: "
+  text.add("{above_now} of {ranked.size} now, {above_after} after\n")
+  text.add("Chose {chosen_count.with_noun("measure", "measures")}, costing {proposal.cost}\n")
+  if chosen_count > 0 {
+    text.add("\n{chosen_table(proposal, layout)}\n{combined_cuts_table(proposal, layout)}")
+  }
+
+  "{text}\n{verdicts_table(proposal, ranked)}"
 }

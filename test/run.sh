@@ -37,3 +37,4 @@ fi
 
 expect_exit 0 "$PROGRAM" --help
 expect_text out usage
+expect_text out 'cut=99/90 cost=250000'
