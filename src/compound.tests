@@ -1,3 +1,5 @@
+import random
+import ./measure_model { cut_of }
 import ./weather { ByWeather }
 
 fn measure(source: Size, dry: Cut, wet: Cut) -> Measure {
@@ -51,4 +53,12 @@ test "the cut is never more than the measures remove, nor a hundredth less" (dra
   }
 
   expect together(drawn.map(cut => Cut(Percent.units(cut)))).units == (all - kept) * 10_000 / all
+}
+
+test "many cuts that come out on a hundredth, or very near one, agree with the model" (seed: u32) {
+  var rng = random.new(seed)
+  round: List<Cut> = [0, 0.01, 4, 6.25, 12.5, 20, 36]
+  measures = List.filled_by(rng.below(30), _ => measure(0, round[rng.below(round.size)], 0))
+  chosen = measures.map(_ => rng.below(2) == 0)
+  expect combined_cut(measures, chosen, 0, :dry).units == cut_of(measures, chosen, 0, :dry)
 }
