@@ -10,6 +10,7 @@ pub data Proposal {
   cost: Int,
   cuts: ByWeather<List<Cut>>,  // for each source
   verdicts: List<Verdict>,     // for each bed
+  is_best: Bool,               // False if the search ran out of effort.
 }
 
 // The choices that have all the measures of `least`, and none beyond those of `most`.
@@ -29,10 +30,16 @@ fn Branch.dearest_undecided(self) -> Size? {
   dearest
 }
 
-type Search { best: List<Bool>, best_score: Score }
+type Search { best: List<Bool>, best_score: Score, branches_left: Int, is_complete: Bool = true }
 
 // Leaves the branch as it was.
 fn Search.explore(edit self, edit branch: Branch, problem: Problem) {
+  if @branches_left <= 0 {
+    @is_complete = false
+    return
+  }
+
+  @branches_left -= 1
   score = branch.least.score()
   if score.beats(@best_score) {
     @best = branch.least.chosen
@@ -60,13 +67,30 @@ fn verdict(bed: Size, best: Scheme, root: Branch) -> Verdict {
   if root.most.is_within(bed) { :needs_more_budget } else { :beyond_every_measure }
 }
 
-pub fn propose(problem: Problem) -> Proposal {
+// A few seconds' work, counted in steps so that the answer is the same on every machine. It's
+// enough for every branch that 20 measures have, with 50 beds.
+const usual_effort = 150_000_000
+
+pub fn propose(problem: Problem, effort: Int = usual_effort) -> Proposal {
   var root = Branch { least: Scheme(problem), most: Scheme.with_everything(problem) }
   var best = Scheme(problem)
-  var search = Search { best: best.chosen, best_score: best.score() }
+  if problem.affords(root.most.cost) {
+    best.set_all(root.most.chosen)
+    best.trim()
+  }
+
+  branches_left = effort / problem.steps_per_change()
+  var search = Search { best: best.chosen, best_score: best.score(), branches_left }
   search.explore(edit root, problem)
   best.set_all(search.best)
+  best.trim()
 
   verdicts = List.filled_by(problem.beds.size, bed => verdict(bed, best, root))
-  Proposal { chosen: best.chosen, cost: best.cost, cuts: best.cuts(), verdicts }
+  Proposal {
+    chosen: best.chosen,
+    cost: best.cost,
+    cuts: best.cuts(),
+    verdicts,
+    is_best: search.is_complete,
+  }
 }

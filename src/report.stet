@@ -267,6 +267,7 @@ fn proposal_text(proposal: Proposal, ranked: [BedExposure], layout: Layout, limi
   var text = "Beds above the limit of {limit.value} per 100 mL: "
   text.add("{above_now} of {ranked.size} now, {above_after} after\n")
   text.add("Chose {chosen_count.with_noun("measure", "measures")}, costing {proposal.cost}\n")
+  if not proposal.is_best { text.add(cut_short_line) }
   if chosen_count > 0 {
     text.add("\n{chosen_table(proposal, layout)}\n{combined_cuts_table(proposal, layout)}")
   }

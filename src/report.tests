@@ -352,6 +352,14 @@ test "a search for stations that was cut short says so" {
   expect choice_text(choice, surveyed, sound.layout, 1).contains("cut short") == not choice.is_best
 }
 
+test "a search for measures that was cut short says so on the third line" {
+  sound = problems.read_estuary(heron.utf8_lossy())
+  (ranked, limit) = (exposure.ranked_beds(sound), Amount(230.0))
+  problem = Problem { beds: ranked, limit, source_count: 5, measures: sound.layout.measures }
+  text = proposal_text(funding.propose(problem, effort: 0), ranked, sound.layout, limit)
+  expect text.lines()[2..4] == ["The search was cut short, so a better choice may exist.", ""]
+}
+
 test "cuts are only called the least if they were shown to be" {
   sound = problems.read_estuary(heron.utf8_lossy())
   cuts = List<Cut>.filled(sound.layout.sources.size, 100)

@@ -21,6 +21,9 @@ pub fn Problem.affords(self, cost: Int) -> Bool {
   if @budget is some(budget) { cost <= budget } else { true }
 }
 
+// About how much work it is to add or drop a measure, and score the result.
+pub fn Problem.steps_per_change(self) -> Int { 1 + @measures.size + @beds.size }
+
 pub data Score { beds_within: Int, cost: Int, measure_count: Int }
 
 pub fn Score.beats(self, other: Score) -> Bool {
@@ -95,4 +98,20 @@ pub fn Scheme.score(self) -> Score {
   }
 
   Score { beds_within, cost: @cost, measure_count: @measure_count }
+}
+
+pub fn Scheme.dearest_first(self) -> List<Size> {
+  List
+    .filled_by(@chosen.size, at => Size(at))
+    .filter(at => @chosen[at])
+    .sorted_by(at => -@problem.measures[at].cost)
+}
+
+// Drops every measure that no bed needs.
+pub fn Scheme.trim(edit self) {
+  beds_within = @score().beds_within
+  for at in @dearest_first() {
+    @set(at, false)
+    if @score().beds_within < beds_within { @set(at, true) }
+  }
 }
