@@ -195,3 +195,9 @@ pub fn Ledger.set_cut(edit self, source: Size, cut: Cut) {
 
 // How far a row is above the limit, as a Burden times 10,000. It's 0 or less if the row is within.
 pub fn Ledger.overshoot(self, row: Size) -> i128 { @totals[row] - allowance }
+
+// About how much of a row's overshoot would go with a further cut in what a source keeps.
+pub fn Ledger.relief(self, row: Size, source: Size, further: Cut) -> F64 {
+  left = F64(@rows[row][source]) * F64(whole - @cuts[source].units)
+  min(left * F64(further.units) / F64(whole), F64(max(@overshoot(row), 0)))
+}

@@ -1,5 +1,6 @@
 // Chooses the measures that bring the most beds within a limit on a budget, by branch and bound.
 import ./excess { Cut }
+import ./guess
 import ./scheme { Problem, Scheme, Score }
 import ./weather { ByWeather }
 
@@ -32,6 +33,14 @@ fn Branch.dearest_undecided(self) -> Size? {
 
 type Search { best: List<Bool>, best_score: Score, branches_left: Int, is_complete: Bool = true }
 
+fn Search.consider(edit self, scheme: Scheme) {
+  score = scheme.score()
+  if scheme.problem.affords(score.cost) and score.beats(@best_score) {
+    @best = scheme.chosen
+    @best_score = score
+  }
+}
+
 // Leaves the branch as it was.
 fn Search.explore(edit self, edit branch: Branch, problem: Problem) {
   if @branches_left <= 0 {
@@ -40,12 +49,8 @@ fn Search.explore(edit self, edit branch: Branch, problem: Problem) {
   }
 
   @branches_left -= 1
+  @consider(branch.least)
   score = branch.least.score()
-  if score.beats(@best_score) {
-    @best = branch.least.chosen
-    @best_score = score
-  }
-
   bound = Score { ..score, beds_within: branch.most.score().beds_within }
   if not bound.beats(@best_score) { return }
   at = branch.dearest_undecided() else panic("a branch that may do better has a measure to decide")
@@ -74,13 +79,11 @@ const usual_effort = 150_000_000
 pub fn propose(problem: Problem, effort: Int = usual_effort) -> Proposal {
   var root = Branch { least: Scheme(problem), most: Scheme.with_everything(problem) }
   var best = Scheme(problem)
-  if problem.affords(root.most.cost) {
-    best.set_all(root.most.chosen)
-    best.trim()
-  }
-
   branches_left = effort / problem.steps_per_change()
   var search = Search { best: best.chosen, best_score: best.score(), branches_left }
+  search.consider(root.most)
+  best.set_all(guess.good_choice(root.most, effort))
+  search.consider(best)
   search.explore(edit root, problem)
   best.set_all(search.best)
   best.trim()

@@ -48,8 +48,8 @@ fn random_water(edit rng: Rng, reach_count: Int) -> Text {
   text
 }
 
-// A small estuary file. Its reaches are r0, r1 and so on, and sources, beds and stations are
-// numbered likewise after s, b and t.
+// A small estuary file. Its reaches are r0, r1 and so on, and sources, beds, stations and measures
+// are numbered likewise after s, b, t and m.
 pub fn random_file(seed: u32, may_be_cut_off: Bool = false) -> Text {
   var rng = random.new(seed)
   reach_count = 1 + rng.below(7)
@@ -60,7 +60,8 @@ pub fn random_file(seed: u32, may_be_cut_off: Bool = false) -> Text {
   }
 
   text.add(random_water(edit rng, reach_count))
-  for at in 0..rng.below(7) {
+  source_count = rng.below(7)
+  for at in 0..source_count {
     load = pair_of(edit rng, ["0", "1e9", "864e8", "3e11", "7e11", "5e12"])
     text.add("source s{at} reach=r{rng.below(reach_count)} load={load}\n")
   }
@@ -69,6 +70,12 @@ pub fn random_file(seed: u32, may_be_cut_off: Bool = false) -> Text {
   for at in 0..rng.below(7) {
     access = one_of(edit rng, ["yes", "yes", "yes", "no"])
     text.add("station t{at} reach=r{rng.below(reach_count)} access={access}\n")
+  }
+
+  for at in 0..rng.below(2 * source_count + 1) {
+    cut = pair_of(edit rng, ["0", "12.5", "50", "66.67", "90", "99.99", "100"])
+    cost = one_of(edit rng, ["0", "10", "20", "30", "70", "1e12"])
+    text.add("measure m{at} source=s{rng.below(source_count)} cut={cut} cost={cost}\n")
   }
 
   text

@@ -91,6 +91,18 @@ pub fn Scheme.is_within(self, bed: Size) -> Bool {
   @ledgers.dry.overshoot(bed) <= 0 and @ledgers.wet.overshoot(bed) <= 0
 }
 
+// How far a bed is above the limit, in the two kinds of weather together.
+pub fn Scheme.overshoot(self, bed: Size) -> i128 {
+  max(@ledgers.dry.overshoot(bed), 0) + max(@ledgers.wet.overshoot(bed), 0)
+}
+
+// About how much of a bed's overshoot one more measure would remove.
+pub fn Scheme.relief(self, at: Size, bed: Size) -> F64 {
+  measure = @problem.measures[at]
+  @ledgers.dry.relief(bed, measure.source, measure.cut.dry)
+    + @ledgers.wet.relief(bed, measure.source, measure.cut.wet)
+}
+
 pub fn Scheme.score(self) -> Score {
   var beds_within = 0
   for bed in 0..@problem.beds.size {

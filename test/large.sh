@@ -1,6 +1,7 @@
 #!/bin/sh
 # Runs every command on large estuaries, and checks the rules in what's printed. To go larger, set
 # SIDE (the square root of the number of reaches) and PLACES (sources, beds and stations, each).
+# There are two measures for each source.
 set -e
 
 # A tree has a river in every reach. A grid is open water, with a river down each column.
@@ -29,6 +30,10 @@ generate() {
         print "bed b" at, "reach=r" below(count)
         print "station t" at, "reach=r" below(count), "access=" (at % 10 == 0 ? "no" : "yes")
       }
+      for (at = 0; at < 2 * places; at++) {
+        print "measure m" at, "source=s" at % places, "cut=" below(100) "/" below(100),
+          "cost=" 1000 * (1 + below(100))
+      }
     }'
 }
 
@@ -52,4 +57,25 @@ for shape in tree grid; do
   "$PROGRAM" reductions estuary --limit 14 > out
   grep -q 'removes the least load' out
   awk '/^b[0-9]/ { rows++; if ($4 > 14 || $5 > 14) bad = 1 } END { exit bad || !rows }' out
+
+  "$PROGRAM" measures estuary --limit 14 --budget 2000000 > out
+  awk '/^m[0-9]/ { cost += $3; if (seen[$1]++) bad = 1 }
+    /^b[0-9].* within/ { if ($3 > 14 || $5 > 14) bad = 1 }
+    /^b[0-9].* ABOVE/ { if ($3 < 14 && $5 < 14) bad = 1 }
+    END { exit bad || !cost || cost > 2000000 }' out
+
+  "$PROGRAM" measures estuary --limit 14 > out
+  if grep 'needs more budget' out; then exit 1; fi
 done
+
+# Twenty measures that are about equally good value, of which half are needed, leave the search
+# little to rule out. It still has to finish.
+awk 'BEGIN {
+  print "estuary salinity=35 decay=0\nreach r volume=1\nlink r sea flow=0 mixing=1"
+  print "source s reach=r load=864e8"
+  for (at = 0; at < 50; at++) print "bed b" at, "reach=r"
+  for (at = 500; at < 520; at++) print "measure m" at, "source=s cut=" at "e-2 cost=" at
+}' > estuary
+"$PROGRAM" measures estuary --limit 59.5 > out
+grep -q 'Chose 10 measures' out
+if grep 'cut short' out; then exit 1; fi
