@@ -179,22 +179,40 @@ pub type Ledger {
   pub readonly cuts: List<Cut>,
   totals: List<i128>,
 }
+  claim every row in @rows { row.size == @cuts.size }
+  claim @totals.size == @rows.size and every at, row in @rows { @totals[at] == kept(row, @cuts) }
 
 // Starts with nothing cut.
 pub fn Ledger.new(take rows: List<List<Burden>>, source_count: Size) -> Ledger {
+  proved require every row in rows { row.size == source_count }
+  claim result.rows == old rows and result.cuts.size == source_count
+  claim every cut in result.cuts { cut == 0 }
+
   cuts = List<Cut>.filled(source_count, 0)
   totals = rows.map(row => total_kept(row, cuts))
   Ledger { rows, cuts, totals }
 }
 
 pub fn Ledger.set_cut(edit self, source: Size, cut: Cut) {
+  claim @rows == old @rows and @cuts == (old @cuts).with_item_at(source, cut)
+
   eased = @cuts[source].units - cut.units
   @cuts[source] = cut
+  prove every row in @rows {
+    kept(row, @cuts) == kept(row, old @cuts) + row[source] * eased
+  } by {
+    kept_after_easing(row, old @cuts, @cuts, source, eased)
+  }
+
   for at, edit total in @totals { total += i128(@rows[at][source]) * eased }
 }
 
 // How far a row is above the limit, as a Burden times 10,000. It's 0 or less if the row is within.
-pub fn Ledger.overshoot(self, row: Size) -> i128 { @totals[row] - allowance }
+pub fn Ledger.overshoot(self, row: Size) -> i128 {
+  claim row < @rows.size and (result <= 0) == is_enough(@cuts, @rows[row])
+
+  @totals[row] - allowance
+}
 
 // About how much of a row's overshoot would go with a further cut in what a source keeps.
 pub fn Ledger.relief(self, row: Size, source: Size, further: Cut) -> F64 {

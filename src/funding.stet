@@ -77,6 +77,8 @@ fn verdict(bed: Size, best: Scheme, root: Branch) -> Verdict {
 const usual_effort = 150_000_000
 
 pub fn propose(problem: Problem, effort: Int = usual_effort) -> Proposal {
+  proved require problem.is_valid()
+
   var root = Branch { least: Scheme(problem), most: Scheme.with_everything(problem) }
   var best = Scheme(problem)
   branches_left = effort / problem.steps_per_change()

@@ -19,7 +19,7 @@ pub fn remaining(parts: [Amount], cuts: [Cut]) -> Amount {
   total
 }
 
-spec fn burdens(parts: [Amount], limit: Amount) -> [Burden] {
+pub spec fn burdens(parts: [Amount], limit: Amount) -> [Burden] {
   parts.map(part => excess.burden(part, limit))
 }
 

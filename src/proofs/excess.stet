@@ -21,3 +21,32 @@ proof fn kept_after_easing(row: [Burden], before: [Cut], after: [Cut], source: S
     kept_after_easing(row[..row.size - 1], before, after, source, eased)
   }
 }
+
+proof fn deeper_cuts_keep_less(row: [Burden], cuts: [Cut], deeper: [Cut]) {
+  require row.size <= cuts.size, deeper.size == cuts.size
+  require every at, cut in cuts { cut <= deeper[at] }
+  claim kept(row, deeper) <= kept(row, cuts)
+
+  if row.size > 0 { deeper_cuts_keep_less(row[..row.size - 1], cuts, deeper) }
+}
+
+pub proof fn deeper_cuts_are_enough(row: [Burden], cuts: [Cut], deeper: [Cut]) {
+  require deeper.size == cuts.size, every at, cut in cuts { cut <= deeper[at] }
+  claim if is_enough(cuts, row) { is_enough(deeper, row) }
+
+  if row.size == cuts.size { deeper_cuts_keep_less(row, cuts, deeper) }
+}
+
+proof fn nothing_is_kept(row: [Burden], cuts: [Cut]) {
+  require row.size <= cuts.size, every part in row { part == 0 }
+  claim kept(row, cuts) == 0
+
+  if row.size > 0 { nothing_is_kept(row[..row.size - 1], cuts) }
+}
+
+pub proof fn any_cuts_are_enough(row: [Burden], cuts: [Cut]) {
+  require row.size == cuts.size, every part in row { part == 0 }
+  claim is_enough(cuts, row)
+
+  nothing_is_kept(row, cuts)
+}
