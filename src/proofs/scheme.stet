@@ -29,7 +29,7 @@ proof fn nothing_is_cut(problem: Problem, chosen: [Bool], weather: Weather) {
   }
 }
 
-proof fn one_cost_changes(before: [Bool], after: [Bool], at: Size, measures: [Measure]) {
+pub proof fn one_cost_changes(before: [Bool], after: [Bool], at: Size, measures: [Measure]) {
   require at < before.size, after == before.with_item_at(at, not before[at])
 
   spec price = measures.get(at)?.cost else 0
