@@ -69,6 +69,7 @@ fn kept_by_bounds(measures: [Measure], chosen: [Bool], source: Size, weather: We
 
   var low = whole * fineness, high = whole * fineness
   for at, measure in measures {
+    // Each bound is rounded away from the exact product, so they go on enclosing it.
     invariant are_bounds(
       low,
       high,

@@ -112,7 +112,7 @@ fn Search.explore(edit self, edit branch: Branch, problem: Problem) {
     @explore(edit branch, problem)
     branch.least.set(at, false)
   } else {
-    proof budget_rules_out(self, with_it, most, problem)
+    proof budget_rules_out(self, with_it, most, problem)  // More measures never cost less.
   }
 
   spec halfway = self

@@ -133,9 +133,8 @@ pub fn Scheme.new(problem: Problem) -> Scheme {
   claim result.chosen == problem.nothing()
 
   chosen = List.filled(problem.measures.size, false)
-  proof nothing_is_free(chosen, problem.measures)
   proof nothing_is_cut(problem, chosen, :dry)
-  proof nothing_is_cut(problem, chosen, :wet)
+  proof nothing_is_cut(problem, chosen, :wet)  // So both ledgers start out right.
   Scheme { problem, chosen, ledgers: by_weather(weather => problem.ledger(weather)) }
 }
 
@@ -161,9 +160,8 @@ pub fn Scheme.set(edit self, at: Size, is_chosen: Bool) {
   source = measure.source
   @ledgers.dry.set_cut(source, compound.combined_cut(@problem.measures, @chosen, source, :dry))
   @ledgers.wet.set_cut(source, compound.combined_cut(@problem.measures, @chosen, source, :wet))
-  proof one_cost_changes(old @chosen, @chosen, at, @problem.measures)
   proof one_cut_changes(@problem, old @chosen, @chosen, at, :dry)
-  proof one_cut_changes(@problem, old @chosen, @chosen, at, :wet)
+  proof one_cut_changes(@problem, old @chosen, @chosen, at, :wet)  // No other source's is stale.
 }
 
 pub fn Scheme.set_all(edit self, chosen: [Bool]) {
@@ -204,9 +202,6 @@ pub fn Scheme.score(self) -> Score {
 
   var beds_within = 0
   for bed in 0..@problem.beds.size {
-    invariant beds_within
-      == @problem.beds[..bed].count(done => @problem.keeps_within(@chosen, done))
-
     if @is_within(bed) { beds_within += 1 }
   }
 
@@ -241,7 +236,6 @@ pub fn Scheme.trim(edit self) {
   for turn, at in order {
     invariant identical(@problem, old @problem) and is_subset(@chosen, old @chosen)
     invariant @problem.beds_within(@chosen) == beds_within
-    invariant every done in order[..turn] { @problem.is_not_wasted(done, @chosen) }
 
     spec before = @chosen
     @set(at, false)

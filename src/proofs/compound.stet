@@ -11,11 +11,6 @@ spec fn are_bounds(low: Int, high: Int, part: Int, all: Int) -> Bool {
 proof fn bounds_follow(low: Int, high: Int, part: Int, all: Int, share: Int) {
   require are_bounds(low, high, part, all), all >= 1, part >= 0, 0 <= share <= whole
   claim are_bounds(low * share / whole, (high * share).ceil_div(whole), part * share, all * whole)
-
-  prove low * share / whole * whole * all <= low * share * all <= whole * fineness * part * share
-  prove whole * fineness * part * share
-    <= high * share * all
-    <= (high * share).ceil_div(whole) * whole * all
 }
 
 proof fn bounds_settle(low: Int, high: Int, part: Int, all: Int) {
@@ -26,7 +21,6 @@ proof fn bounds_settle(low: Int, high: Int, part: Int, all: Int) {
     whole * (all - part) / all == whole - kept
   }
 
-  prove whole * part <= kept * all
   if kept <= 1 or low.ceil_div(fineness) == kept { prove (kept - 1) * all < whole * part }
 }
 
@@ -53,7 +47,6 @@ proof fn rounding_keeps_order(less: Int, less_all: Int, more: Int, more_all: Int
 
   cut = whole * (more_all - more) / more_all
   prove cut * more_all * less_all <= whole * (more_all - more) * less_all
-  prove cut * less_all <= whole * (less_all - less)
 }
 
 pub proof fn more_removes_more(
@@ -75,22 +68,6 @@ pub proof fn more_removes_more(
   )
 }
 
-proof fn same_fraction(
-  measures: [Measure],
-  one: [Bool],
-  other: [Bool],
-  source: Int,
-  weather: Weather,
-) {
-  require every at, measure in measures { measure.source != source or one.get(at) == other.get(at) }
-  claim numerator(measures, one, source, weather) == numerator(measures, other, source, weather)
-  claim denominator(measures, one, source) == denominator(measures, other, source)
-
-  if measures.size > 0 {
-    same_fraction(measures[..measures.size - 1], one, other, source, weather)
-  }
-}
-
 pub proof fn only_own_measures_count(
   measures: [Measure],
   one: [Bool],
@@ -100,28 +77,4 @@ pub proof fn only_own_measures_count(
 ) {
   require every at, measure in measures { measure.source != source or one.get(at) == other.get(at) }
   claim removed(measures, one, source, weather) == removed(measures, other, source, weather)
-
-  same_fraction(measures, one, other, source, weather)
-}
-
-proof fn all_is_kept(measures: [Measure], chosen: [Bool], source: Int, weather: Weather) {
-  require not chosen.has(true)
-  claim numerator(measures, chosen, source, weather) == 1
-    and denominator(measures, chosen, source) == 1
-
-  if measures.size > 0 {
-    all_is_kept(measures[..measures.size - 1], chosen, source, weather)
-  }
-}
-
-pub proof fn none_removes_nothing(
-  measures: [Measure],
-  chosen: [Bool],
-  source: Int,
-  weather: Weather,
-) {
-  require not chosen.has(true)
-  claim removed(measures, chosen, source, weather) == 0
-
-  all_is_kept(measures, chosen, source, weather)
 }

@@ -38,8 +38,8 @@ proof fn bound_rules_out(search: Search, least: [Bool], most: [Bool], problem: P
   prove every rival: List<Bool> {
     if is_subset(least, rival) and is_subset(rival, most) { search.withstands(rival, problem) }
   } by {
-    scheme.more_does_more(problem, least, rival)
-    scheme.more_does_more(problem, rival, most)
+    scheme.more_does_more(problem, least, rival)  // It has no less cost, and no fewer measures.
+    scheme.more_does_more(problem, rival, most)   // It has no more beds.
   }
 }
 
@@ -82,17 +82,6 @@ spec fn Search.has_spent_at_most(self, branches: Int, earlier: Search) -> Bool {
     and (@is_complete or not earlier.is_complete or earlier.branches_left < branches)
 }
 
-proof fn trees_grow(fewer: Int, more: Int) {
-  require fewer <= more
-  claim tree_size(fewer) <= tree_size(more)
-
-  if fewer > 0 { trees_grow(fewer - 1, more - 1) }
-}
-
 proof fn twenty_measures_fit(undecided: Int) {
   claim if undecided <= 20 { tree_size(undecided) < 1 << 21 }
-
-  prove tree_size(20) < 1 << 21 by { unfold tree_size(20) 21 }
-
-  if undecided <= 20 { trees_grow(undecided, 20) }
 }

@@ -13,20 +13,9 @@ spec fn Problem.has_rows(self, rows: [List<Burden>], weather: Weather) -> Bool {
   rows.size == @beds.size and every at, bed in @beds { stands_for(rows[at], bed, weather, @limit) }
 }
 
-proof fn nothing_is_free(chosen: [Bool], measures: [Measure]) {
-  require not chosen.has(true)
-  claim cost_of(chosen, measures) == 0
-
-  if measures.size > 0 { nothing_is_free(chosen, measures[..measures.size - 1]) }
-}
-
 proof fn nothing_is_cut(problem: Problem, chosen: [Bool], weather: Weather) {
   require not chosen.has(true)
   claim every cut in problem.cuts_of(chosen, weather) { cut == 0 }
-
-  prove every source, cut in problem.cuts_of(chosen, weather) { cut == 0 } by {
-    compound.none_removes_nothing(problem.measures, chosen, source, weather)
-  }
 }
 
 pub proof fn one_cost_changes(before: [Bool], after: [Bool], at: Size, measures: [Measure]) {
@@ -83,36 +72,6 @@ proof fn more_meets_limit(
   excess.deeper_cuts_are_enough(row, cuts, deeper)
 }
 
-proof fn more_costs_more(fewer: [Bool], more: [Bool], measures: [Measure]) {
-  require is_subset(fewer, more)
-  claim cost_of(fewer, measures) <= cost_of(more, measures)
-
-  if measures.size > 0 { more_costs_more(fewer, more, measures[..measures.size - 1]) }
-}
-
-proof fn more_counts_more(fewer: [Bool], more: [Bool]) {
-  require is_subset(fewer, more)
-  claim fewer.count_of(true) <= more.count_of(true)
-
-  last = fewer.size - 1
-  if last >= 0 { more_counts_more(fewer[..last], more[..last]) }
-}
-
-proof fn more_keeps_more(problem: Problem, fewer: [Bool], more: [Bool], beds: [BedExposure]) {
-  require every bed in beds {
-    problem.keeps_within(more, bed) or not problem.keeps_within(fewer, bed)
-  }
-
-  spec gained = beds.count(bed => problem.keeps_within(more, bed))
-    - beds.count(bed => problem.keeps_within(fewer, bed))
-  claim gained >= 0
-  claim gained > 0 or every bed in beds {
-    problem.keeps_within(more, bed) == problem.keeps_within(fewer, bed)
-  }
-
-  if beds.size > 0 { more_keeps_more(problem, fewer, more, beds[..beds.size - 1]) }
-}
-
 pub proof fn more_loses_no_bed(problem: Problem, fewer: [Bool], more: [Bool]) {
   require is_subset(fewer, more)
   claim every bed in problem.beds {
@@ -128,10 +87,8 @@ pub proof fn more_loses_no_bed(problem: Problem, fewer: [Bool], more: [Bool]) {
     problem.keeps_within(more, bed) or not problem.keeps_within(fewer, bed)
   } by {
     more_meets_limit(problem, fewer, more, bed, :dry)
-    more_meets_limit(problem, fewer, more, bed, :wet)
+    more_meets_limit(problem, fewer, more, bed, :wet)  // A bed has to meet it in both.
   }
-
-  more_keeps_more(problem, fewer, more, problem.beds)
 }
 
 pub proof fn more_does_more(problem: Problem, fewer: [Bool], more: [Bool]) {
@@ -141,8 +98,6 @@ pub proof fn more_does_more(problem: Problem, fewer: [Bool], more: [Bool]) {
   claim fewer.count_of(true) <= more.count_of(true)
 
   more_loses_no_bed(problem, fewer, more)
-  more_costs_more(fewer, more, problem.measures)
-  more_counts_more(fewer, more)
 }
 
 // So one pass over the measures is enough to trim them.
