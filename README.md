@@ -2,13 +2,14 @@
 
 `estuary` solves the steady, tide-averaged spread of salt and runoff through a branching estuary, in
 dry and wet weather. It shows what each source contributes at each shellfish bed, picks sampling
-stations, and works out the reductions that meet a limit.
+stations, works out the reductions that meet a limit, and chooses measures to fund on a budget.
 
     stet build -o tmp/estuary
     tmp/estuary reaches examples/heron.estuary
     tmp/estuary beds examples/heron.estuary
     tmp/estuary stations examples/heron.estuary --max 2
     tmp/estuary reductions examples/heron.estuary --limit 230
+    tmp/estuary measures examples/heron.estuary --limit 43 --budget 500000
 
 - `reaches` shows the salinity and runoff in each reach. Adjust the mixing rates until the
   salinities match the ones that you measure.
@@ -23,6 +24,8 @@ stations, and works out the reductions that meet a limit.
   the weather it gives both, as in `dry: Mill Ford, North Jetty; wet: Mill Ford`.
 - `reductions` gives two ways to bring every bed within `--limit` in both kinds of weather: the
   smallest equal cut at every source, and the targeted cuts that remove the least load.
+- `measures` chooses whole projects that bring the most beds within `--limit`, for at most
+  `--budget`. See "Choosing measures".
 
 A file named `-` is standard input. The exit code is 1 if the estuary is refused, 2 for a wrong
 command or a file that can't be read, and 3 if the output couldn't be written.
@@ -38,9 +41,10 @@ command or a file that can't be read, and 3 if the output couldn't be written.
     source Outfall reach=Mouth load=1.5e12/3e12 flow=0.1/0.2
     bed Flats reach=Mouth
     station Quay reach=Mouth access=yes
+    measure "UV treatment" source=Outfall cut=99/90 cost=250000
 
-Lines can be in any order. A flow, mixing rate, load or decay is either `DRY/WET` or one number for
-both.
+Lines can be in any order. A flow, mixing rate, load, decay or cut is either `DRY/WET` or one number
+for both.
 
 Outside quotes, a `#` at the start of a line or after white space begins a comment. Anywhere else
 it's part of its word, so `Lease#4` and `"Lease #5"` are names, and `volume=1000#rough` is refused.
@@ -54,10 +58,33 @@ it's part of its word, so `Lease#4` and `"Lease #5"` are names, and `volume=1000
 | `source NAME` | its `reach`, its `load` in organisms a day, and optionally a `flow` of fresh water |
 | `bed NAME` | its `reach` |
 | `station NAME` | its `reach`, and `access=yes` or `access=no` |
+| `measure NAME` | its `source`, the `cut` in that source's load as a percentage from 0 to 100 with at most two decimals, and its `cost`, a whole number from 0 to 1e12 |
 
 The flows into each reach have to equal the flows out exactly, and its water has to have a way to
 the sea. Each reach is taken to be well mixed, and the sea to be free of runoff. Concentrations are
 organisms per 100 mL. To describe a polluted river, add a source in the reach that it enters.
+
+## Choosing measures
+
+A measure is done whole or not at all, and leaves its source's water alone. Measures on one source
+compound, so two of 50% make 75%. In each weather the combined cut is rounded down, once, to a
+hundredth of a percent. That cut is printed, and decides the levels. The other commands refuse a bad
+measure line, and otherwise ignore measures.
+
+A bed is within the limit only if it meets it in both kinds of weather. The budget is a whole
+number, 0 or more, and without one there's no ceiling. Of the affordable choices, `measures` takes
+the one with the most beds within, then the lowest cost, and then the fewest measures.
+
+The report lists the chosen measures and their sources' combined cuts, if there are any. Then it
+lists every bed, in the order of `beds`, with its levels now and after, and the first of these
+that's true. The exit code is 0 even if beds stay above.
+- `already within`
+- `brought within`
+- `ABOVE: needs more budget`, if all the measures together would bring it within
+- `ABOVE: even with every measure`
+
+With up to 20 measures and 50 beds the search always finishes. Beyond that it may stop after a few
+seconds with the best that it has found, and the report's third line then says so.
 
 ## What's proved, checked and tested
 
@@ -95,6 +122,14 @@ Proved, for every input:
   of weather, allowing a billionth of the limit. Neither the equal cut nor any one targeted cut
   could be 0.01% smaller, and no targeted cut falls on a source that reaches no such bed. These sums
   are exact, once each contribution has been divided by the limit and rounded up to 14 decimals.
+- **Measures.** Those chosen are distinct, their cost is added up correctly, and it's never above
+  the budget. Each combined cut is the exact one, rounded down once. A bed counts as within the
+  limit just when, in each kind of weather, it already is or those cuts bring it within, by the same
+  sums as for reductions. Its result is the true one of the four.
+- **The search for measures.** Unless it was cut short, no affordable choice has more beds within,
+  or as many for less money, or as many for the same money with fewer measures. It's never cut short
+  with up to 20 measures and 50 beds. Even when it is, no chosen measure could be dropped without
+  losing a bed, and no bed "needs more budget" if all the measures together are affordable.
 
 Checked on every run:
 - No concentration is infinite or NaN. The arithmetic panics at an overflow, and it's proved that
@@ -108,9 +143,14 @@ Only tested:
   reach and of the whole estuary, sums done by hand and the textbook solution for a long channel.
 - The targeted cuts against nearby rivals, in exact arithmetic.
 - That a search for stations that's cut short does as well as taking the best one each time.
+- That a search for measures that's cut short starts from a good choice, on one case whose best is
+  known. Nothing bounds how far from the best it may be.
+- Handing the beds, the measures and the options to that search, and the levels that are printed for
+  a bed after its cuts or measures.
 - The printed reports. Those of generated estuaries are read back, the stations are compared with
   every other choice, and the estuary is solved again with the printed cuts made.
 
 With 200 each of sources, beds and stations, a command takes about 0.1 s for 10,000 branching
 reaches, and 1 to 2 s if they form a grid. With 1,000 each and 100,000 branching reaches it takes
-up to 7 s, but a grid that large takes minutes. A hard choice of stations adds about 5 s.
+up to 7 s, but a grid that large takes minutes. A hard choice of stations adds about 5 s. One among
+20 measures adds under 1 s, and one among hundreds, or 2,000, adds 1 to 4 s.
