@@ -1,7 +1,10 @@
 # Notes
 
 ## Open questions about the spec
-None.
+- **What should `reductions` do if sources that aren't controllable put a bed above the limit on
+  their own?** The ticket doesn't say, and any cuts that it printed would break rule 7 or rule 14.
+  So it prints none, exits with 1, and names each such bed and weather. It could give cuts for the
+  other beds, if rule 7 were relaxed. For now, staff get those by leaving that bed out of the file.
 
 ## Rules that must always hold
 1. A concentration is never negative, infinite or NaN.
@@ -24,6 +27,8 @@ None.
     beds within the limit, or as many for less money.
 13. Even if it was cut short, no chosen measure could be dropped without losing a bed, and no bed
     "needs more budget" if all the measures together are affordable.
+14. `reductions` never asks for a cut from a source that isn't controllable.
+15. A file in which every source is controllable gets the same answers as one without that field.
 
 ## Other rules that a user would notice
 - A line, and any comment on it, ends at LF, CR LF, CR or any other of Unicode's line endings.
@@ -57,7 +62,10 @@ None.
 - If the search for stations runs out of steps, after a few seconds, it gives the best choice that
   it has found and says so.
 - Both the smallest equal cut and the targeted cuts that remove the least load are given. Dry and
-  wet loads count alike.
+  wet loads count alike, and only controllable sources make either.
+- A source that isn't controllable still counts in every level and in "(all the load)". Only
+  `reductions` treats it differently, so a measure can still cut it.
+- If such sources put a bed exactly on the limit, it can still be met, by stopping the others.
 - A cut from `reductions` is the same in both kinds of weather. Any cut reduces a source's load but
   not its water.
 - Cuts from `reductions` are in hundredths of a percent, and err on the safe side, so one above
