@@ -24,7 +24,13 @@ pub data Link {
   mixing: ByWeather<Flow>,  // The tide moves this much each way.
 }
 
-pub data Source { name: Text, reach: Size, load: ByWeather<Amount> }  // organisms per day
+pub data Source {
+  name: Text,
+  reach: Size,
+  load: ByWeather<Amount>,       // organisms per day
+  is_controllable: Bool = true,  // False if nobody can be told to cut it, as with wildfowl.
+}
+
 pub data Bed { name: Text, reach: Size }
 pub data Station { name: Text, reach: Size, is_accessible: Bool }
 

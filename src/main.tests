@@ -46,6 +46,18 @@ const cove = """
   bed Flats reach=Cove
   """
 
+// Flats gets exactly 10 from Geese and 40 from Outfall.
+const geese = """
+  estuary salinity=34 decay=0
+  reach Creek volume=1000
+  reach Bay volume=5000
+  link Creek Bay flow=0 mixing=1
+  link Bay sea flow=0 mixing=1
+  source Geese reach=Creek load=432e7 controllable=no
+  source Outfall reach=Bay load=3456e7
+  bed Flats reach=Creek
+  """
+
 fn with_tool(scene: fn()) {
   scenarios.run(main, autostart: false, files: [("heron", heron), ("fork", fork.bytes)], scene)
 }
@@ -594,6 +606,53 @@ test "the other commands ignore measures" with scenarios {
     for command in ["reaches -", "beds -", "stations - --max 1"] {
       expect run_command(command, input: fenced) == run_command(command, input: cove)
     }
+  })
+}
+
+test "every command refuses a bad value for controllable at its line" with scenarios {
+  command =
+    each("reaches", "beds", "stations --max 1", "reductions --limit 1", "measures --limit 14")
+  with_tool(() => {
+    expect run_command("{command} -", input: geese.replace("=no", "=no/yes"))
+      == refused(["line 6: controllable=no/yes should be yes or no"])
+  })
+}
+
+test "a source that isn't controllable has its share at a bed" with scenarios {
+  with_tool(() => {
+    expect run_command("beds -", input: geese) == printed("""
+      Runoff per 100 mL, with beds ranked by their worse weather
+
+      Rank  Bed      Dry    Wet
+         1  Flats  50.00  50.00
+
+      Sources at Flats    Dry   Share    Wet   Share
+      Outfall           40.00  80.00%  40.00  80.00%
+      Geese             10.00  20.00%  10.00  20.00%
+      """)
+  })
+}
+
+test "a measure on a source that isn't controllable still counts" with scenarios {
+  measures = """
+    measure "Goose fence" source=Geese cut=60 cost=5000
+    measure "UV treatment" source=Outfall cut=90 cost=250000
+    """
+
+  with_tool(() => {
+    expect run_command("measures - --limit 45", input: "{geese}\n{measures}") == printed("""
+      Beds above the limit of 45 per 100 mL: 1 of 1 now, 0 after
+      Chose 1 measure, costing 5000
+
+      Measure      Source  Cost
+      Goose fence  Geese   5000
+
+      Source  Dry cut  Wet cut
+      Geese    60.00%   60.00%
+
+      Bed    Dry now  Dry after  Wet now  Wet after  Result
+      Flats    50.00      44.00    50.00      44.00  brought within
+      """)
   })
 }
 

@@ -62,6 +62,12 @@ fn take_cuts(edit statement: Statement, field: Str) -> ByWeather<Cut> {
   })
 }
 
+fn take_yes_or_no(edit statement: Statement, field: Str) -> Bool {
+  text = statement.take_field(field)
+  if text is not "yes" | "no" { fail statement.mistake("{field}={text} should be yes or no") }
+  text == "yes"
+}
+
 type WholeNumber = Decimal(0)
 
 // Accepts an exponent, as in 2.5e5, but never rounds.
@@ -151,8 +157,15 @@ fn Reader.add_river(edit self, edit statement: Statement) {
 fn Reader.add_source(edit self, edit statement: Statement) {
   name = @new_name(statement)
   reach = @take_reach(edit statement)
+  load = take_amounts(edit statement, "load")
+  is_controllable = if statement.has("controllable") {
+    take_yes_or_no(edit statement, "controllable")
+  } else {
+    true
+  }
+
   @source_by_name[name] = @layout.sources.size
-  @layout.sources.push(Source { name, reach, load: take_amounts(edit statement, "load") })
+  @layout.sources.push(Source { name, reach, load, is_controllable })
   if statement.has("flow") {
     @layout.inflows.push(Inflow { reach, flow: take_flows(edit statement, "flow") })
   }
@@ -166,12 +179,8 @@ fn Reader.add_bed(edit self, edit statement: Statement) {
 fn Reader.add_station(edit self, edit statement: Statement) {
   name = @new_name(statement)
   reach = @take_reach(edit statement)
-  access = statement.take_field("access")
-  if access is not "yes" | "no" {
-    fail statement.mistake("access={access} should be yes or no")
-  }
-
-  @layout.stations.push(Station { name, reach, is_accessible: access == "yes" })
+  is_accessible = take_yes_or_no(edit statement, "access")
+  @layout.stations.push(Station { name, reach, is_accessible })
 }
 
 fn Reader.add_measure(edit self, edit statement: Statement) {

@@ -125,6 +125,21 @@ test "mistakes in fields" {
   expect mistake_in("reach A volume=1/2") == "volume=1/2 should be a number from 0 to 1e50"
 }
 
+test "a source is controllable unless it says that it isn't" {
+  (field, is_controllable) =
+    each(("", true), ("controllable=yes", true), ("controllable=no", false))
+  expect read_layout("{every_kind}\nsource A {field} reach=Head load=1").sources[1]
+    == Source { name: "A", reach: 0, load: amounts(1.0, 1.0), is_controllable }
+}
+
+test "controllable is one yes or no, and only a source has it" {
+  value = each("", "No", "n", "false", "0", "no/yes", "no/no", "no#2")
+  expect mistake_in("source A reach=Head load=1 controllable={value}")
+    == "controllable={value} should be yes or no"
+  expect mistake_in("river A reach=Head flow=1 controllable=no")
+    == "controllable= isn't a field of river lines"
+}
+
 test "a load has to be a finite number that isn't negative" {
   load = each("-1", "1/-1", "nan", "inf", "1e999", "2e50", "", "1/", "1/2/3", "1,000")
   expect mistake_in("source A reach=Head load={load}")

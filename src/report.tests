@@ -313,6 +313,28 @@ test "with the printed cuts made and the estuary solved again, every bed is with
   }
 }
 
+// The generated estuary, in which the sources that are marked say that they aren't controllable.
+fn with_wildlife(seed: u32, is_wild: [Bool; 6]) -> Estuary {
+  var file = random_file(seed)
+  for at, wild in is_wild {
+    file =
+      file.replace("source s{at} ", "source s{at} controllable={if wild { "no" } else { "yes" }} ")
+  }
+
+  problems.read_estuary(file)
+}
+
+test "no other report depends on which sources are controllable" (
+  seed: u32,
+  is_wild: [Bool; 6],
+  limit: u8,
+) {
+  (plain, marked) = (problems.read_estuary(random_file(seed)), with_wildlife(seed, is_wild))
+  expect reaches(marked) == reaches(plain) and beds(marked) == beds(plain)
+  expect stations(marked, drawn_policy(seed), 2) == stations(plain, drawn_policy(seed), 2)
+  expect measures(marked, Amount(F64(limit)), 50) == measures(plain, Amount(F64(limit)), 50)
+}
+
 // The runoff in each reach, when the estuary is solved again with some measures done.
 fn runoff_after(take layout: Layout, chosen: [Bool]) -> ByWeather<List<Amount>> {
   for at, edit source in layout.sources {
