@@ -99,7 +99,10 @@ fn run(command: Command) -> Text {
       policy = Policy { main_share: options.share, detection_limit: Amount(options.detection) }
       report.stations(load_with_beds(file), policy, options.max)
     }
-    :reductions(file, target) => report.reductions(load_with_beds(file), Amount(target.limit))
+    :reductions(file, target) => {
+      loaded = load_with_beds(file)
+      report.reductions(loaded, Amount(target.limit)) catch e { fail problems.refuse_limit(e) }
+    }
     :measures(file, options) =>
       report.measures(load_with_beds(file), Amount(options.limit), options.budget?.ceiling)
   }

@@ -412,6 +412,127 @@ test "the printed cuts meet the limit when they're made in the file" with scenar
   })
 }
 
+test "the others make up for wildfowl that can't be cut" with scenarios {
+  wildfowl = `source Wildfowl reach="Mill Creek" load=4e11/6e11 controllable=no`
+  with_tool(() => {
+    expect run_command("reductions - --limit 230", input: "{heron.utf8_lossy()}{wildfowl}")
+      == printed("""
+        Beds above the limit of 230 per 100 mL: 2 of 4
+        Either set of cuts meets the limit. The targeted one removes the least load.
+
+        Source          Equal cut  Targeted cut
+        Dairy farms        68.73%        74.23%
+        Sewage works       68.73%         0.00%
+        Septic tanks       68.73%        76.92%
+        Marina             68.73%         0.00%
+        Storm drain        68.73%         0.00%
+        Wildfowl            0.00%         0.00%
+        (all the load)     65.19%        41.91%
+
+        Bed           Weather     Now  After equal  After targeted
+        Heron Flats   dry       92.47        31.24           80.16
+        Heron Flats   wet      490.76       156.92          229.97
+        Mill Bank     dry      182.59       121.97          126.22
+        Mill Bank     wet      470.09       229.98          230.00
+        Oyster Point  dry        8.28         3.55            6.83
+        Oyster Point  wet       72.89        24.66           44.32
+        Cockle Sands  dry       16.27         6.10           14.75
+        Cockle Sands  wet       67.13        22.96           37.07
+        """)
+  })
+}
+
+test "a source that isn't controllable keeps its row and its whole load" with scenarios {
+  with_tool(() => {
+    expect run_command("reductions - --limit 30", input: geese) == printed("""
+      Beds above the limit of 30 per 100 mL: 1 of 1
+      Either set of cuts meets the limit. The targeted one removes the least load.
+
+      Source          Equal cut  Targeted cut
+      Geese               0.00%         0.00%
+      Outfall            50.00%        50.00%
+      (all the load)     44.44%        44.44%
+
+      Bed    Weather    Now  After equal  After targeted
+      Flats  dry      50.00        30.00           30.00
+      Flats  wet      50.00        30.00           30.00
+      """)
+
+    expect run_command("reductions - --limit 50", input: geese)
+      == printed("Beds above the limit of 50 per 100 mL: 0 of 1\nNo reductions are needed.")
+  })
+}
+
+test "several sources that aren't controllable count in each kind of weather" with scenarios {
+  bay = """
+    estuary salinity=34 decay=0
+    reach Creek volume=1000
+    reach Bay volume=5000
+    link Creek Bay flow=0 mixing=1
+    link Bay sea flow=0 mixing=1
+    source Seals reach=Bay load=432e7 controllable=no
+    source Farm reach=Creek load=864e7/3456e7 controllable=yes
+    source Geese controllable=no reach=Creek load=864e7/1728e6
+    source Outfall reach=Bay load=1728e7/864e7
+    bed Point reach=Bay
+    bed Flats reach=Creek
+    """
+
+  with_tool(() => {
+    expect run_command("reductions - --limit 42", input: bay) == printed("""
+      Beds above the limit of 42 per 100 mL: 2 of 2
+      Either set of cuts meets the limit. The targeted one removes the least load.
+
+      Source          Equal cut  Targeted cut
+      Seals               0.00%         0.00%
+      Farm               63.34%        65.00%
+      Geese               0.00%         0.00%
+      Outfall            63.34%        50.00%
+      (all the load)     49.68%        46.57%
+
+      Bed    Weather    Now  After equal  After targeted
+      Flats  dry      65.00        39.66           42.00
+      Flats  wet      99.00        41.99           42.00
+      Point  dry      45.00        26.00           28.50
+      Point  wet      57.00        25.33           26.00
+      """)
+  })
+}
+
+test "a limit that no cuts can meet is refused, naming each bed and weather" with scenarios {
+  // Farm alone brings 100 and 400 to Inner, and 50 and 200 to Outer.
+  wild_farm = fork.replace("source Farm", "source Farm controllable=no")
+  with_tool(() => {
+    expect run_command("reductions - --limit 99", input: wild_farm) == refused([
+      `no cuts can bring bed "Inner" within the limit of 99 in dry weather: `
+        + "sources that aren't controllable bring 100.00 on their own",
+      `no cuts can bring bed "Inner" within the limit of 99 in wet weather: `
+        + "sources that aren't controllable bring 400.00 on their own",
+      `no cuts can bring bed "Outer" within the limit of 99 in wet weather: `
+        + "sources that aren't controllable bring 200.00 on their own",
+    ])
+  })
+}
+
+test "a limit that the geese alone just meet stops the outfall" with scenarios {
+  with_tool(() => {
+    expect run_command("reductions - --limit 10", input: geese).stdout.contains("""
+      Geese               0.00%         0.00%
+      Outfall           100.00%       100.00%
+      """)
+
+    expect run_command("reductions - --limit 9.9999999", input: geese).exit_code == 1
+  })
+}
+
+test "if no source is controllable, a limit is either met already or refused" with scenarios {
+  all_wild = geese.replace("source Outfall", "source Outfall controllable=no")
+  with_tool(() => {
+    expect run_command("reductions - --limit 50", input: all_wild).stdout.contains("No reductions")
+    expect run_command("reductions - --limit 49.99", input: all_wild).exit_code == 1
+  })
+}
+
 test "measures picks the cheapest that bring every bed within the limit" with scenarios {
   with_tool(() => {
     expect run_command("measures heron --limit 230") == printed("""

@@ -1,7 +1,9 @@
 // The messages for a file that's refused.
+import ./amount { Amount, number }
 import ./estuary { Estuary, Imbalance, Isolation, Refusal }
 import ./layout { Flow }
 import ./reader { Missing }
+import ./reduction { Obstacle, Unattainable }
 import ./statement { Mistake }
 
 pub data Refused { messages: List<Text> }
@@ -22,6 +24,16 @@ fn describe_imbalance(imbalance: Imbalance) -> Text {
 fn describe_isolation(isolation: Isolation) -> Text {
   "reach \"{isolation.reach}\" has no flow or mixing that leads to the sea "
     + "in {isolation.weather.name} weather"
+}
+
+fn describe_obstacle(obstacle: Obstacle, limit: Amount) -> Text {
+  "no cuts can bring bed \"{obstacle.bed}\" within the limit of {limit.value} "
+    + "in {obstacle.weather.name} weather: "
+    + "sources that aren't controllable bring {number(obstacle.level)} on their own"
+}
+
+pub fn refuse_limit(unmet: Unattainable) -> Refused {
+  Refused { messages: unmet.obstacles.map(obstacle => describe_obstacle(obstacle, unmet.limit)) }
 }
 
 pub fn read_estuary(text: Str) -> Estuary {

@@ -2,7 +2,7 @@
 part proofs/reduction
 
 import ./amount { Amount, is_within, tolerance, zero }
-import ./excess { Burden, Cut, Excess, is_enough, is_tight, whole }
+import ./excess { Burden, Cut, Excess, is_enough, is_permitted, is_tight, whole }
 import ./exposure { BedExposure, Percent }
 import ./layout { Source }
 import ./packing
@@ -17,6 +17,10 @@ pub fn remaining(parts: [Amount], cuts: [Cut]) -> Amount {
   var total = zero
   for source, part in parts { total.add(after_cut(part, cuts[source])) }
   total
+}
+
+fn burdens_of(parts: [Amount], limit: Amount) -> List<Burden> {
+  parts.map(part => excess.burden(part, limit))
 }
 
 pub spec fn burdens(parts: [Amount], limit: Amount) -> [Burden] {
@@ -70,7 +74,7 @@ fn keeps_as_much(cuts: [Cut], fractions: [F64], loads: [Amount]) -> Bool {
 }
 
 pub data Plans {
-  equal: List<Cut>,     // The least cut that's enough if every source makes it.
+  equal: List<Cut>,     // The least cut that's enough if every controllable source makes it.
   targeted: List<Cut>,  // The cuts that remove the least load.
   is_least: Bool,       // False if the targeted cuts couldn't be shown to be the least.
 }
@@ -100,22 +104,76 @@ fn excess_at(beds: [BedExposure], limit: Amount) -> Excess {
   claim describes(result, beds, limit)
 
   rows = rows_above(beds, limit)
-  over = Excess { rows: rows.map(row => row.map(part => excess.burden(part, limit))) }
+  over = Excess { rows: rows.map(row => burdens_of(row, limit)) }
   prove every at, row in rows { over.rows[at] == burdens(row, limit) }
   over
 }
 
-pub fn plan(beds: [BedExposure], loads: [Amount], limit: Amount) -> Plans {
+// A bed that's kept above the limit by the `level` from sources that aren't controllable.
+pub data Obstacle { bed: Text, weather: Weather, level: Amount }
+
+// No cuts can bring every bed within the limit.
+pub data Unattainable { limit: Amount, obstacles: List<Obstacle> }
+
+fn obstacles_at(beds: [BedExposure], is_controllable: [Bool], limit: Amount) -> List<Obstacle> {
+  var found = List<Obstacle>()
+  for bed in beds {
+    for weather in Weather.all {
+      parts = bed.contributions.during(weather)
+      if is_within(bed.total.during(weather), limit) { continue }
+      if excess.is_attainable(burdens_of(parts, limit), is_controllable) { continue }
+      level = remaining(parts, excess.cut_each(is_controllable, 100))
+      found.push(Obstacle { bed: bed.name, weather, level })
+    }
+  }
+
+  found
+}
+
+fn only_controllable(amounts: [Amount], is_controllable: [Bool]) -> List<Amount> {
+  List.filled_by(amounts.size, at => if is_controllable[at] { amounts[at] } else { zero })
+}
+
+// The linear program has one limit for all of its rows. So where sources that aren't controllable
+// take up part of it, they're left out, and the others are made larger to match.
+fn packing_row(parts: [Amount], is_controllable: [Bool], limit: Amount) -> List<F64> {
+  free = excess.free_fraction(burdens_of(parts, limit), is_controllable)
+  only_controllable(parts, is_controllable).map(part => part.value / free)
+}
+
+pub fn plan(beds: [BedExposure], sources: [Source], limit: Amount) -> Plans {
   proved require every bed in beds {
+    bed.contributions.dry.size == sources.size and bed.contributions.wet.size == sources.size
+  }
+
+  is_controllable = sources.map(source => source.is_controllable)
+  obstacles = obstacles_at(beds, is_controllable, limit)
+  if not obstacles.is_empty() { fail Unattainable { limit, obstacles } }
+  least_cuts(beds, only_controllable(loads_of(sources), is_controllable), is_controllable, limit)
+}
+
+// `loads` has just the load that can be cut, since the rest is the same in every plan.
+fn least_cuts(
+  beds: [BedExposure],
+  loads: [Amount],
+  is_controllable: [Bool],
+  limit: Amount,
+) -> Plans {
+  proved require loads.size == is_controllable.size and every bed in beds {
     bed.contributions.dry.size == loads.size and bed.contributions.wet.size == loads.size
   }
 
-  claim result.equal.size == loads.size and result.targeted.size == loads.size
+  proved require meets_limit(beds, excess.cut_each(is_controllable, 100), limit)
+
+  claim is_permitted(result.equal, is_controllable)
+    and is_permitted(result.targeted, is_controllable)
   claim meets_limit(beds, result.equal, limit) and meets_limit(beds, result.targeted, limit)
 
-  claim every cut in result.equal { cut == result.equal[0] }
+  claim excess.is_equal_cut(result.equal, is_controllable)
   claim every smaller: List<Cut> {
-    if excess.is_smaller_equal_cut(smaller, result.equal) { not meets_limit(beds, smaller, limit) }
+    if excess.is_smaller_equal_cut(smaller, result.equal, is_controllable) {
+      not meets_limit(beds, smaller, limit)
+    }
   }
 
   // Nobody is asked for a targeted cut, or for its last hundredth, unless some bed needs it.
@@ -124,13 +182,14 @@ pub fn plan(beds: [BedExposure], loads: [Amount], limit: Amount) -> Plans {
   }
 
   over = excess_at(beds, limit)
-  equal = over.equal_cuts(loads.size)
-  best = packing.solve(rows_above(beds, limit).map(values_of), limit.value, values_of(loads))
+  equal = over.equal_cuts(is_controllable)
+  rows = rows_above(beds, limit).map(parts => packing_row(parts, is_controllable, limit))
+  best = packing.solve(rows, limit.value, values_of(loads))
 
   // The linear program only sets goals. Easing toward them from a complete cut can't pass the
   // limit.
   largest_first = List.filled_by(loads.size, at => Size(at)).sorted_by(at => -loads[at].value)
-  var targeted = over.complete_cuts(loads.size)
+  var targeted = excess.cut_each(is_controllable, 100)
   over.ease(edit targeted, best.fractions.map(cut_keeping), largest_first)
 
   // Rounding up can leave the targeted cuts behind the equal ones. Either way it leaves some room.

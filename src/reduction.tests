@@ -8,9 +8,19 @@ fn bed(dry: [F64], wet: [F64]) -> BedExposure {
   BedExposure("bed", ByWeather { dry: amounts(dry), wet: amounts(wet) })
 }
 
-// The equal cut, and then the targeted ones.
-fn planned(beds: [BedExposure], loads: [F64], limit: F64) -> Text {
-  plans = plan(beds, amounts(loads), Amount(limit))
+// Those at the positions in `wild` aren't controllable.
+fn sources_of(loads: [Amount], wild: [Int] = []) -> List<Source> {
+  List.filled_by(loads.size, at => Source {
+    name: "s{at}",
+    reach: 0,
+    load: ByWeather { dry: loads[at], wet: zero },
+    is_controllable: not wild.has(at),
+  })
+}
+
+// The equal cut, and then the targeted ones. The first source has to be controllable.
+fn planned(beds: [BedExposure], loads: [F64], limit: F64, wild: [Int] = []) -> Text {
+  plans = plan(beds, sources_of(amounts(loads), wild), Amount(limit))
   expect plans.is_least
   "{plans.equal[0]}: {plans.targeted.map(cut => "{cut}").join(" ")}"
 }
@@ -45,6 +55,29 @@ test "traces that together overfill a bed don't cost the smallest source its loa
 
 test "a cut doesn't meet a limit of zero just because what's left rounds to nothing" {
   expect planned([bed([5e-324], [0.0])], [1.0], each(0.0, -0.0)) == "100.00: 100.00"
+}
+
+test "each bed and weather has its own room, after what can't be cut" {
+  beds = [bed([20.0, 0.0, 5.0], [0.0, 40.0, 8.0])]
+  expect planned(beds, [1.0, 1.0, 1.0], 10.0, wild: [2]) == "95.00: 75.00 95.00 0.00"
+}
+
+test "a vast load that can't be cut doesn't hide the differences among the others" {
+  beds = [bed([60.0, 40.0, 20.0], [0.0, 0.0, 0.0])]
+  expect planned(beds, [100.0, 1.0, 1e50], 100.0, wild: [2]) == "20.00: 0.00 50.00 0.00"
+}
+
+test "if what can't be cut fills the limit, just the sources that reach that bed are stopped" {
+  // The second takes all of the billionth that's allowed for rounding too.
+  beds = [bed([7.0, 0.0, each(10.0, 10.00000000999995)], [0.0, 20.0, 0.0])]
+  expect planned(beds, [1.0, 1.0, 1.0], 10.0, wild: [2]) == "100.00: 100.00 50.00 0.00"
+}
+
+test "a limit of zero is only met if what can't be cut reaches no bed" {
+  expect planned([bed([1.0, 0.0], [1.0, 0.0])], [1.0, 1.0], 0.0, wild: [1]) == "100.00: 100.00 0.00"
+  expect planned([bed([1.0, 0.0], [1.0, 5e-324])], [1.0, 1.0], 0.0, wild: [1]) fails Unattainable {
+    ..,
+  }
 }
 
 // Every float is a whole number of 2^-1200.
@@ -86,7 +119,7 @@ test "both plans meet the limit, and no cut could be a hundredth of a percent sm
 ) {
   beds = drawn.map(parts => bed(parts.dry.map(part => F64(part)), parts.wet.map(part => F64(part))))
   loads = drawn_loads.map(load => Amount(F64(load)))
-  plans = plan(beds, loads, Amount(F64(limit)))
+  plans = plan(beds, sources_of(loads), Amount(F64(limit)))
   expect plans.is_least
   expect is_safe(drawn, plans.equal, limit) and is_safe(drawn, plans.targeted, limit)
   expect remaining(loads, plans.targeted).value >= remaining(loads, plans.equal).value
@@ -106,7 +139,8 @@ test "limits and contributions at the ends of a float's range are met" {
   part = each(5e-324, 1e-320, 1e-300, 1.0, 1e70)
   beds = [bed([part, 3.0 * part, 1e-310], [7.0 * part, part, 0.0])]
   limit = Amount(each(0.0, 5e-324, 1e-320, 1e-300, 1.0, F64.max_value()))
-  expect meets_limit_exactly(beds, plan(beds, amounts([1e50, 5e-324, 1.0]), limit).targeted, limit)
+  plans = plan(beds, sources_of(amounts([1e50, 5e-324, 1.0])), limit)
+  expect meets_limit_exactly(beds, plans.targeted, limit)
 }
 
 test "in exact arithmetic, the cuts are just enough for contributions of any size" (seed: u32) {
@@ -122,7 +156,7 @@ test "in exact arithmetic, the cuts are just enough for contributions of any siz
 
   beds = rows.chunks(2).map(pair => bed(pair[0], pair[1]))
   limit = Amount(scale)
-  plans = plan(beds, List.filled_by(source_count, _ => Amount(rng.float())), limit)
+  plans = plan(beds, sources_of(List.filled_by(source_count, _ => Amount(rng.float()))), limit)
   expect meets_limit_exactly(beds, plans.equal, limit)
   expect meets_limit_exactly(beds, plans.targeted, limit)
   if plans.equal[0] > 0 {
@@ -165,7 +199,7 @@ test "no rival that meets the limit spares 0.01% more of the load" (seed: u32) {
   rows = List.filled_by(2, _ => List.filled_by(source_count, _ => round_or_trace(edit rng)))
   beds = [bed(rows[0], rows[rng.below(2)])]
   loads = List.filled_by(source_count, _ => Amount(1.0 + rng.float()))
-  plans = plan(beds, loads, Amount(1.0))
+  plans = plan(beds, sources_of(loads), Amount(1.0))
   most = remaining(loads, plans.targeted).value + 1.01e-4 * amount.total(loads).value
   for rival in rivals_of(plans.targeted) {
     expect remaining(loads, rival).value <= most

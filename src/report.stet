@@ -184,7 +184,7 @@ pub fn reductions(estuary: Estuary, limit: Amount) -> Text {
   if over_count == 0 { return "{text}No reductions are needed.\n" }
 
   sources = estuary.layout.sources
-  plans = reduction.plan(ranked, reduction.loads_of(sources), limit)
+  plans = reduction.plan(ranked, sources, limit)
   text + plans_text(plans, ranked, sources)
 }
 
