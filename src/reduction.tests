@@ -208,3 +208,75 @@ test "no rival that meets the limit spares 0.01% more of the load" (seed: u32) {
 
   expect plans.is_least
 }
+
+fn draw_wild(edit rng: random.Rng, source_count: Int) -> List<Int> {
+  List.filled_by(source_count, at => at).filter(_ => rng.below(3) == 0)
+}
+
+fn sparing(wild: [Int], take cuts: List<Cut>) -> List<Cut> {
+  for at in wild { cuts[at] = 0 }
+  cuts
+}
+
+test "in exact arithmetic, the controllable sources are cut just enough, unless nothing is" (
+  seed: u32,
+) {
+  var rng = random.new(seed)
+  scale = [1e-318, 1e-9, 1.0, 230.0, 1e50][rng.below(5)]
+  source_count = 1 + rng.below(6)
+  wild = draw_wild(edit rng, source_count)
+  rows = List.filled_by(2 + 2 * rng.below(3), _ => {
+    List.filled_by(source_count, at => {
+      most = if wild.has(at) { 0.4 } else { F64(10).pow(6.0 * rng.float() - 2.0) }
+      F64(rng.below(3)) * scale * most * rng.float()
+    })
+  })
+
+  beds = rows.chunks(2).map(pair => bed(pair[0], pair[1]))
+  limit = Amount(scale)
+  sources = sources_of(List.filled_by(source_count, _ => Amount(rng.float())), wild)
+  if not meets_limit_exactly(beds, sparing(wild, List<Cut>.filled(source_count, 100)), limit) {
+    expect plan(beds, sources, limit) fails Unattainable { .. }
+    return
+  }
+
+  plans = plan(beds, sources, limit)
+  equal = plans.equal.max() else panic("there's a source")
+  expect plans.equal == sparing(wild, List.filled(source_count, equal))
+  expect plans.targeted == sparing(wild, plans.targeted)
+  expect meets_limit_exactly(beds, plans.equal, limit)
+  expect meets_limit_exactly(beds, plans.targeted, limit)
+  if equal > 0 {
+    smaller = sparing(wild, List<Cut>.filled(source_count, equal - 0.01))
+    expect not meets_limit_exactly(beds, smaller, limit)
+  }
+
+  for source, cut in plans.targeted {
+    if cut == 0 { continue }
+    var smaller = copy plans.targeted
+    smaller[source] = cut - 0.01
+    expect not meets_limit_exactly(beds, smaller, limit)
+  }
+}
+
+test "no rival spares 0.01% more of the controllable load, however little room there is" (
+  seed: u32,
+) {
+  var rng = random.new(seed)
+  count = 2 + rng.below(3)
+  rows = List.filled_by(2, _ => {
+    wildlife = [0.0, 0.3, 0.5, 0.999, 1.0 - 1e-7, 1.0][rng.below(6)]
+    List.filled_by(count, _ => round_or_trace(edit rng)) + [wildlife]
+  })
+
+  beds = [bed(rows[0], rows[1])]
+  loads = List.filled_by(count, _ => Amount(1.0 + rng.float()))
+  plans = plan(beds, sources_of(loads + [Amount(1e9)], wild: [count]), Amount(1.0))
+  most = remaining(loads, plans.targeted).value + 1.01e-4 * amount.total(loads).value
+  for rival in rivals_of(plans.targeted[..count]) {
+    expect remaining(loads, rival).value <= most
+      or not meets_limit_exactly(beds, rival + [Cut(0)], Amount(1.0))
+  }
+
+  expect plans.is_least
+}

@@ -287,12 +287,7 @@ test "a level that's exactly on a limit is detected and needs no cut, unlike one
   expect not reductions(drawn, Amount(F64(level) / 1.000000002)).contains("No reductions")
 }
 
-test "with the printed cuts made and the estuary solved again, every bed is within the limit" (
-  seed: u32,
-  limit: u8,
-  is_targeted: Bool,
-) {
-  drawn = problems.read_estuary(random_file(seed))
+fn check_printed_cuts(drawn: Estuary, limit: u8, is_targeted: Bool) {
   text = reductions(drawn, Amount(F64(limit)))
   column = if is_targeted { 2 } else { 1 }
   var reduced = copy drawn.layout
@@ -308,9 +303,17 @@ test "with the printed cuts made and the estuary solved again, every bed is with
   }
 
   for row in rows_under("Bed ", text) {
-    weather = try Weather.from_name(row[1])
+    weather = Weather.from_name(row[1]) else panic("a row names its weather")
     expect shows(row[2 + column], after.during(weather)[reduced.beds[position(row[0])].reach].value)
   }
+}
+
+test "with the printed cuts made and the estuary solved again, every bed is within the limit" (
+  seed: u32,
+  limit: u8,
+  is_targeted: Bool,
+) {
+  check_printed_cuts(problems.read_estuary(random_file(seed)), limit, is_targeted)
 }
 
 // The generated estuary, in which the sources that are marked say that they aren't controllable.
@@ -322,6 +325,40 @@ fn with_wildlife(seed: u32, is_wild: [Bool; 6]) -> Estuary {
   }
 
   problems.read_estuary(file)
+}
+
+test "wildlife is never cut, and a limit is refused for just the beds that it fouls alone" (
+  seed: u32,
+  is_wild: [Bool; 6],
+  limit: u8,
+) {
+  drawn = with_wildlife(seed, is_wild)
+  wild = drawn.layout.sources.filter(source => is_wild[position(source.name)])
+  var fouled = List<Text>()
+  for weather in Weather.all {
+    levels = solution.runoff(Estuary(Layout { ..drawn.layout, sources: wild }), weather)
+    for bed in drawn.layout.beds {
+      if levels[bed.reach].value > F64(limit) * 1.000000001 { fouled.push("{bed.name} {weather}") }
+    }
+  }
+
+  text = reductions(drawn, Amount(F64(limit))) catch unmet {
+    expect unmet.obstacles.map(named => "{named.bed} {named.weather}").sorted() == fouled.sorted()
+    expect not fouled.is_empty()
+    return
+  }
+
+  expect fouled.is_empty()
+  for row in rows_under("Source", text).first_items(drawn.layout.sources.size) {
+    if is_wild[position(row[0])] { expect row[1..] == ["0.00%", "0.00%"] }
+  }
+
+  check_printed_cuts(drawn, limit, each(false, true))
+}
+
+test "saying that every source is controllable changes no reduction" (seed: u32, limit: u8) {
+  expect reductions(with_wildlife(seed, [false; 6]), Amount(F64(limit)))
+    == reductions(problems.read_estuary(random_file(seed)), Amount(F64(limit)))
 }
 
 test "no other report depends on which sources are controllable" (
@@ -437,10 +474,16 @@ test "no report overflows on the most extreme numbers that a file can hold" (see
   }
 
   drawn = Estuary(layout)
+  for edit source in layout.sources { source.is_controllable = rng.below(3) > 0 }
+  with_wild = reductions(Estuary(layout), extreme(edit rng)) catch reduction.Unattainable(unmet) {
+    problems.refuse_limit(unmet).messages.join("\n")
+  }
+
   text = reaches(drawn)
     + beds(drawn)
     + stations(drawn, drawn_policy(seed), 2)
     + reductions(drawn, extreme(edit rng))
+    + with_wild
     + measures(drawn, extreme(edit rng), none)
   expect not text.lower_ascii().contains("nan") and not text.lower_ascii().contains("inf")
   expect text.words().all(word => word == "-" or not word.starts_with("-"))

@@ -58,6 +58,13 @@ for shape in tree grid; do
   grep -q 'removes the least load' out
   awk '/^b[0-9]/ { rows++; if ($4 > 14 || $5 > 14) bad = 1 } END { exit bad || !rows }' out
 
+  # The sources whose names end in 0 become wildlife, whose load is smaller.
+  sed '/^source s[0-9]*0 /s|load=.*|load=1e8/3e8 controllable=no|' estuary > wild
+  "$PROGRAM" reductions wild --limit 14 > out
+  grep -q 'removes the least load' out
+  awk '/^s[0-9]*0 / { wild++; if ($2 != "0.00%" || $3 != "0.00%") bad = 1 }
+    /^b[0-9]/ { rows++; if ($4 > 14 || $5 > 14) bad = 1 } END { exit bad || !rows || !wild }' out
+
   "$PROGRAM" measures estuary --limit 14 --budget 2000000 > out
   awk '/^m[0-9]/ { cost += $3; if (seen[$1]++) bad = 1 }
     /^b[0-9].* within/ { if ($3 > 14 || $5 > 14) bad = 1 }
