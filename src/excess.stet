@@ -121,6 +121,9 @@ fn room_left(row: [Burden], is_controllable: [Bool]) -> i128 {
 
 // Whether any cuts in the controllable sources would be enough.
 pub fn is_attainable(row: [Burden], is_controllable: [Bool]) -> Bool {
+  proved require row.size == is_controllable.size
+  claim result == is_enough(cut_each(is_controllable, 100), row)
+
   room_left(row, is_controllable) >= 0
 }
 
@@ -196,6 +199,7 @@ fn Excess.ease_one(self, edit cuts: List<Cut>, edit totals: List<i128>, source: 
   proved require @is_removed_by(cuts) and @has_totals(totals, cuts)
   claim @is_removed_by(cuts) and @has_totals(totals, cuts)
   claim cuts.size == (old cuts).size and cuts == (old cuts).with_item_at(source, cuts[source])
+  claim cuts[source] <= (old cuts)[source]
   claim every at, total in totals { total >= (old totals)[at] }
   claim cuts[source] <= goal or any row in @rows { is_tight(source, cuts, row) }
 
@@ -225,6 +229,7 @@ pub fn Excess.ease(self, edit cuts: List<Cut>, goals: [Cut], order: [Size]) {
   require goals.size == cuts.size
   proved require @is_removed_by(cuts)
   claim @is_removed_by(cuts) and cuts.size == goals.size
+  claim every source, cut in cuts { cut <= (old cuts)[source] }
   claim every source in order {
     source < cuts.size
       and (cuts[source] <= goals[source] or any row in @rows { is_tight(source, cuts, row) })

@@ -115,16 +115,75 @@ pub data Obstacle { bed: Text, weather: Weather, level: Amount }
 // No cuts can bring every bed within the limit.
 pub data Unattainable { limit: Amount, obstacles: List<Obstacle> }
 
-fn obstacles_at(beds: [BedExposure], is_controllable: [Bool], limit: Amount) -> List<Obstacle> {
-  var found = List<Obstacle>()
-  for bed in beds {
-    for weather in Weather.all {
-      parts = bed.contributions.during(weather)
-      if is_within(bed.total.during(weather), limit) { continue }
-      if excess.is_attainable(burdens_of(parts, limit), is_controllable) { continue }
-      level = remaining(parts, excess.cut_each(is_controllable, 100))
-      found.push(Obstacle { bed: bed.name, weather, level })
+// Whether the bed stays above the limit even if every controllable source is stopped.
+spec fn is_stuck(
+  bed: BedExposure,
+  weather: Weather,
+  is_controllable: [Bool],
+  limit: Amount,
+) -> Bool {
+  not is_within(bed.total.during(weather), limit)
+    and not is_enough(
+      excess.cut_each(is_controllable, 100),
+      burdens(bed.contributions.during(weather), limit),
+    )
+}
+
+// Whether the obstacles name every bed and weather that's stuck, and no other.
+spec fn names_stuck(
+  obstacles: [Obstacle],
+  beds: [BedExposure],
+  is_controllable: [Bool],
+  limit: Amount,
+) -> Bool {
+  (every named in obstacles {
+    any bed in beds {
+      bed.name == named.bed and is_stuck(bed, named.weather, is_controllable, limit)
     }
+  })
+    and every bed in beds {
+      every weather: Weather {
+        if is_stuck(bed, weather, is_controllable, limit) {
+          any named in obstacles { named.bed == bed.name and named.weather == weather }
+        }
+      }
+    }
+}
+
+fn obstacle_at(
+  bed: BedExposure,
+  weather: Weather,
+  is_controllable: [Bool],
+  limit: Amount,
+) -> Obstacle? {
+  proved require bed.contributions.during(weather).size == is_controllable.size
+  claim (result is not none) == is_stuck(bed, weather, is_controllable, limit)
+  claim if result is some(named) { named.bed == bed.name and named.weather == weather }
+
+  if is_within(bed.total.during(weather), limit) { return none }
+  parts = bed.contributions.during(weather)
+  if excess.is_attainable(burdens_of(parts, limit), is_controllable) { return none }
+  Obstacle {
+    bed: bed.name,
+    weather,
+    level: remaining(parts, excess.cut_each(is_controllable, 100)),
+  }
+}
+
+fn obstacles_at(beds: [BedExposure], is_controllable: [Bool], limit: Amount) -> List<Obstacle> {
+  proved require every bed in beds {
+    bed.contributions.dry.size == is_controllable.size
+      and bed.contributions.wet.size == is_controllable.size
+  }
+
+  claim names_stuck(result, beds, is_controllable, limit)
+
+  var found = List<Obstacle>()
+  for at, bed in beds {
+    invariant names_stuck(found, beds[..at], is_controllable, limit)
+
+    if obstacle_at(bed, :dry, is_controllable, limit) is some(dry) { found.push(dry) }
+    if obstacle_at(bed, :wet, is_controllable, limit) is some(wet) { found.push(wet) }
   }
 
   found
@@ -146,42 +205,55 @@ pub fn plan(beds: [BedExposure], sources: [Source], limit: Amount) -> Plans {
     bed.contributions.dry.size == sources.size and bed.contributions.wet.size == sources.size
   }
 
-  is_controllable = sources.map(source => source.is_controllable)
-  obstacles = obstacles_at(beds, is_controllable, limit)
-  if not obstacles.is_empty() { fail Unattainable { limit, obstacles } }
-  least_cuts(beds, only_controllable(loads_of(sources), is_controllable), is_controllable, limit)
-}
-
-// `loads` has just the load that can be cut, since the rest is the same in every plan.
-fn least_cuts(
-  beds: [BedExposure],
-  loads: [Amount],
-  is_controllable: [Bool],
-  limit: Amount,
-) -> Plans {
-  proved require loads.size == is_controllable.size and every bed in beds {
-    bed.contributions.dry.size == loads.size and bed.contributions.wet.size == loads.size
+  spec may_cut = sources.map(source => source.is_controllable)
+  claim if succeeds {
+    result.equal.size == sources.size and result.targeted.size == sources.size
   }
 
-  proved require meets_limit(beds, excess.cut_each(is_controllable, 100), limit)
+  claim if succeeds {
+    meets_limit(beds, result.equal, limit) and meets_limit(beds, result.targeted, limit)
+  }
 
-  claim is_permitted(result.equal, is_controllable)
-    and is_permitted(result.targeted, is_controllable)
-  claim meets_limit(beds, result.equal, limit) and meets_limit(beds, result.targeted, limit)
+  // Nothing is ever asked of a source that nobody controls.
+  claim if succeeds {
+    every at, source in sources {
+      source.is_controllable or (result.equal[at] == 0 and result.targeted[at] == 0)
+    }
+  }
 
-  claim excess.is_equal_cut(result.equal, is_controllable)
+  claim if succeeds { excess.is_equal_cut(result.equal, may_cut) }
   claim every smaller: List<Cut> {
-    if excess.is_smaller_equal_cut(smaller, result.equal, is_controllable) {
+    if succeeds and excess.is_smaller_equal_cut(smaller, result.equal, may_cut) {
       not meets_limit(beds, smaller, limit)
     }
   }
 
   // Nobody is asked for a targeted cut, or for its last hundredth, unless some bed needs it.
-  claim every source, cut in result.targeted {
-    cut == 0 or is_needed(source, beds, result.targeted, limit)
+  claim if succeeds {
+    every source, cut in result.targeted {
+      cut == 0 or is_needed(source, beds, result.targeted, limit)
+    }
   }
 
+  // A limit that could be met is never refused.
+  claim every cuts: List<Cut> {
+    if is_permitted(cuts, may_cut) and meets_limit(beds, cuts, limit) { succeeds }
+  }
+
+  claim if sources.all(source => source.is_controllable) { succeeds }
+  claim if fails Unattainable(unmet) { names_stuck(unmet.obstacles, beds, may_cut, limit) }
+
+  is_controllable = sources.map(source => source.is_controllable)
+  obstacles = obstacles_at(beds, is_controllable, limit)
+  if not obstacles.is_empty() {
+    proof nothing_meets_limit(obstacles, beds, is_controllable, limit)
+    fail Unattainable { limit, obstacles }
+  }
+
+  // The load that can't be cut is the same in every plan, so it's left out when they're compared.
+  loads = only_controllable(loads_of(sources), is_controllable)
   over = excess_at(beds, limit)
+  proof removing_meets_limit(over, beds, excess.cut_each(is_controllable, 100), limit)
   equal = over.equal_cuts(is_controllable)
   rows = rows_above(beds, limit).map(parts => packing_row(parts, is_controllable, limit))
   best = packing.solve(rows, limit.value, values_of(loads))

@@ -57,3 +57,10 @@ pub proof fn any_cuts_are_enough(row: [Burden], cuts: [Cut]) {
 
   nothing_is_kept(row, cuts)
 }
+
+pub proof fn complete_cuts_are_enough(row: [Burden], cuts: [Cut]) {
+  require row.size <= cuts.size, every cut in cuts { cut == 100 }
+  claim kept(row, cuts) == 0
+
+  if row.size > 0 { complete_cuts_are_enough(row[..row.size - 1], cuts) }
+}

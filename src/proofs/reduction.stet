@@ -45,3 +45,42 @@ proof fn tight_is_needed(
     }
   }
 }
+
+proof fn nothing_meets_limit(
+  obstacles: [Obstacle],
+  beds: [BedExposure],
+  is_controllable: [Bool],
+  limit: Amount,
+) {
+  require every bed in beds {
+    bed.contributions.dry.size == is_controllable.size
+      and bed.contributions.wet.size == is_controllable.size
+  }
+
+  require obstacles.size > 0, names_stuck(obstacles, beds, is_controllable, limit)
+  claim any may_cut in is_controllable { not may_cut }
+  claim every cuts: List<Cut> {
+    if is_permitted(cuts, is_controllable) { not meets_limit(beds, cuts, limit) }
+  }
+
+  deepest = excess.cut_each(is_controllable, 100)
+  weather = obstacles[0].weather
+  prove any bed in beds { is_stuck(bed, weather, is_controllable, limit) }
+  prove every bed in beds {
+    if every may_cut in is_controllable { may_cut } {
+      is_enough(deepest, burdens(bed.contributions.during(weather), limit))
+    }
+  } by {
+    excess.complete_cuts_are_enough(burdens(bed.contributions.during(weather), limit), deepest)
+  }
+
+  prove every cuts: List<Cut> {
+    every bed in beds {
+      if is_permitted(cuts, is_controllable) and is_stuck(bed, weather, is_controllable, limit) {
+        not is_enough(cuts, burdens(bed.contributions.during(weather), limit))
+      }
+    }
+  } by {
+    excess.deeper_cuts_are_enough(burdens(bed.contributions.during(weather), limit), cuts, deepest)
+  }
+}
