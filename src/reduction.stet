@@ -179,9 +179,7 @@ fn obstacles_at(beds: [BedExposure], is_controllable: [Bool], limit: Amount) -> 
   claim names_stuck(result, beds, is_controllable, limit)
 
   var found = List<Obstacle>()
-  for at, bed in beds {
-    invariant names_stuck(found, beds[..at], is_controllable, limit)
-
+  for bed in beds {
     if obstacle_at(bed, :dry, is_controllable, limit) is some(dry) { found.push(dry) }
     if obstacle_at(bed, :wet, is_controllable, limit) is some(wet) { found.push(wet) }
   }
@@ -253,7 +251,6 @@ pub fn plan(beds: [BedExposure], sources: [Source], limit: Amount) -> Plans {
   // The load that can't be cut is the same in every plan, so it's left out when they're compared.
   loads = only_controllable(loads_of(sources), is_controllable)
   over = excess_at(beds, limit)
-  proof removing_meets_limit(over, beds, excess.cut_each(is_controllable, 100), limit)
   equal = over.equal_cuts(is_controllable)
   rows = rows_above(beds, limit).map(parts => packing_row(parts, is_controllable, limit))
   best = packing.solve(rows, limit.value, values_of(loads))

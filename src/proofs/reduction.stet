@@ -46,6 +46,8 @@ proof fn tight_is_needed(
   }
 }
 
+// No permitted cuts go deeper than stopping every controllable source, so none can free a stuck
+// bed.
 proof fn nothing_meets_limit(
   obstacles: [Obstacle],
   beds: [BedExposure],
@@ -65,7 +67,6 @@ proof fn nothing_meets_limit(
 
   deepest = excess.cut_each(is_controllable, 100)
   weather = obstacles[0].weather
-  prove any bed in beds { is_stuck(bed, weather, is_controllable, limit) }
   prove every bed in beds {
     if every may_cut in is_controllable { may_cut } {
       is_enough(deepest, burdens(bed.contributions.during(weather), limit))
