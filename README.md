@@ -23,12 +23,14 @@ stations, works out the reductions that meet a limit, and chooses measures to fu
   chosen stations that cover a source when it's main, or says why there are none. If that depends on
   the weather it gives both, as in `dry: Mill Ford, North Jetty; wet: Mill Ford`.
 - `reductions` gives two ways to bring every bed within `--limit` in both kinds of weather: the
-  smallest equal cut at every source, and the targeted cuts that remove the least load.
+  smallest equal cut at every controllable source, and the targeted cuts that remove the least load.
+  See "Sources that nobody controls".
 - `measures` chooses whole projects that bring the most beds within `--limit`, for at most
   `--budget`. See "Choosing measures".
 
-A file named `-` is standard input. The exit code is 1 if the estuary is refused, 2 for a wrong
-command or a file that can't be read, and 3 if the output couldn't be written.
+A file named `-` is standard input. The exit code is 1 if the estuary is refused or no reductions
+can meet the limit, 2 for a wrong command or a file that can't be read, and 3 if the output couldn't
+be written.
 
 ## Describing an estuary
 
@@ -55,7 +57,7 @@ it's part of its word, so `Lease#4` and `"Lease #5"` are names, and `volume=1000
 | `reach NAME` | `volume` in m³, and optionally its own `decay` |
 | `river NAME` | the `reach` that it enters, and its `flow` of clean fresh water in m³/s |
 | `link FROM TO` | the net `flow`, which is negative if it runs backward, and the `mixing` that the tide carries each way, both in m³/s. Either end may be `sea`, and links may form loops |
-| `source NAME` | its `reach`, its `load` in organisms a day, and optionally a `flow` of fresh water |
+| `source NAME` | its `reach`, its `load` in organisms a day, and optionally a `flow` of fresh water, and `controllable=yes` or `controllable=no` |
 | `bed NAME` | its `reach` |
 | `station NAME` | its `reach`, and `access=yes` or `access=no` |
 | `measure NAME` | its `source`, the `cut` in that source's load as a percentage from 0 to 100 with at most two decimals, and its `cost`, a whole number from 0 to 1e12 |
@@ -63,6 +65,24 @@ it's part of its word, so `Lease#4` and `"Lease #5"` are names, and `volume=1000
 The flows into each reach have to equal the flows out exactly, and its water has to have a way to
 the sea. Each reach is taken to be well mixed, and the sea to be free of runoff. Concentrations are
 organisms per 100 mL. To describe a polluted river, add a source in the reach that it enters.
+
+## Sources that nobody controls
+
+Wildfowl and seals foul the beds too, but nobody can be told to cut their load:
+
+    source Wildfowl reach="Mill Creek" load=4e11/6e11 controllable=no
+
+The field is `yes` or `no`, for both kinds of weather at once, and `yes` if it's left out. In
+`reductions`, such a source keeps its whole load, and its row shows 0.00% in both columns. The
+controllable sources make up for it. Its runoff counts in every level, and its load counts in "(all
+the load)", so that row can be below the equal cut.
+
+If such sources put a bed above the limit on their own, no cuts can meet it. `reductions` then
+prints none, and exits with 1. Its messages name each such bed and weather, and the level that those
+sources bring. To get cuts for the other beds, leave those beds out of the file.
+
+The other commands answer as they would without the field. A measure on such a source, like a fence
+against geese, still counts in `measures`.
 
 ## Choosing measures
 
@@ -122,6 +142,10 @@ Proved, for every input:
   of weather, allowing a billionth of the limit. Neither the equal cut nor any one targeted cut
   could be 0.01% smaller, and no targeted cut falls on a source that reaches no such bed. These sums
   are exact, once each contribution has been divided by the limit and rounded up to 14 decimals.
+- **Sources that nobody controls.** Neither set of cuts asks anything of one, and the equal cut is
+  the same at all the others. A limit is refused just when no cuts in the controllable sources could
+  meet it, by the same sums, and so never if every source is controllable. The refusal names each
+  bed and weather that would stay above, and no others. The level that it gives is only tested.
 - **Measures.** Those chosen are distinct, their cost is added up correctly, and it's never above
   the budget. Each combined cut is the exact one, rounded down once. A bed counts as within the
   limit just when, in each kind of weather, it already is or those cuts bring it within, by the same
@@ -134,14 +158,16 @@ Proved, for every input:
 Checked on every run:
 - No concentration is infinite or NaN. The arithmetic panics at an overflow, and it's proved that
   none gets past that check. That no file can cause one is only tested.
-- No other cuts could spare more load than the targeted ones, beyond 0.01% of all the load for
-  rounding and a millionth for error. If that can't be shown, the report says so.
+- No other cuts in the controllable sources could spare more load than the targeted ones, beyond
+  0.01% of their load for rounding and a millionth for error. If that can't be shown, the report
+  says so.
 
 Only tested:
 - Reading the file, including that a name with `#` in it is read whole.
 - The concentrations themselves, and that no runoff appears or vanishes: against the balance of each
   reach and of the whole estuary, sums done by hand and the textbook solution for a long channel.
 - The targeted cuts against nearby rivals, in exact arithmetic.
+- That `controllable=yes` changes no answer, and that `controllable=no` changes only `reductions`.
 - That a search for stations that's cut short does as well as taking the best one each time.
 - That a search for measures that's cut short starts from a good choice, on one case whose best is
   known. Nothing bounds how far from the best it may be.
