@@ -108,8 +108,11 @@ seconds with the best that it has found, and the report's third line then says s
 
 ## What's proved, checked and tested
 
-The proofs begin once the file has been read, and end before the report is laid out. They hold for
-every run that gives an answer, and don't show that a run can't stop with a panic.
+The proofs cover the calculations. Reading the file and the options, passing them on, and printing
+the answers are only tested. The proofs don't show that a run can't stop with a panic.
+
+A level that's over a limit by up to a billionth of it counts as within. The sums that judge cuts
+and measures round only toward safety, by about 1e-14 of the limit for each source.
 
 Proved, for every input:
 - **Concentrations.** No concentration or salinity is negative. That they're the right ones is only
@@ -120,36 +123,34 @@ Proved, for every input:
 - **A way to the sea.** A balanced estuary is refused just when, in either weather, it has a reach
   from which no chain of links carries water to the sea. The refusal names those reaches and no
   others. That the solver then never divides by zero is only tested.
-- **Ranking.** Each of the file's beds is ranked once, and never below one whose worse weather is
-  cleaner by more than a billionth. Its runoff is the sum of what the solver gives for each source
-  alone, in its own reach. The adding up, and the order of ties, are only tested.
+- **Ranking.** Each bed is ranked once, and never below one that's less exposed by more than a
+  billionth. Its contributions are what the solver gives in the bed's reach, for each source alone.
+  Adding them up, and the order of ties, are only tested.
 - **Shares.** Whenever a source contributes at a bed, the shares there total exactly 100%. None is
   negative, and a source that contributes nothing has none. Each is within 0.01% of its exact
-  proportion, with contributions taken to 15 decimals of the largest. None is more than 0.01% above
-  that of a source that contributes as much.
+  proportion, and at most 0.01% above the share of any source that contributes as much.
 - **Main sources and cover.** Which sources are main, and which stations cover them in which
-  weather, are just as described above.
+  weather, are as described under `stations`, going by shares that are rounded as in `beds`.
 - **Stations.** Those chosen are distinct, accessible and no more than the maximum. If they're
   fewer, no main source goes unwatched in any weather in which an accessible station covers it.
   Unless the search was cut short, no permitted choice is worth more, or as much with fewer
-  stations. Covering a source in one weather counts once, for the share that it then brings of all
-  the beds' runoff in both, to 12 decimals of a percent, and never for nothing. Working out that
-  share, and the order of the stations, are only tested.
-- **Covered by.** An entry has just the chosen stations that cover the source, or the true reason
-  why none does. A source gets a single entry only if that's true in every weather in which it's
-  main, and two only if it's main in both and they differ. Putting them into words is only tested.
+  stations. Cover for a main source counts once in each weather, and is always worth something. How
+  much it's worth, and the order of the stations, are only tested.
+- **Covered by.** It names just the chosen stations that cover the source, or gives the true reason
+  why none does. Dry and wet are given separately just when the source is main in both and they
+  differ.
 - **Reductions.** Both sets of cuts bring every bed that's above the limit within it, in both kinds
-  of weather, allowing a billionth of the limit. Neither the equal cut nor any one targeted cut
-  could be 0.01% smaller, and no targeted cut falls on a source that reaches no such bed. These sums
-  are exact, once each contribution has been divided by the limit and rounded up to 14 decimals.
+  of weather. Neither the equal cut nor any one targeted cut could be 0.01% smaller, and no targeted
+  cut falls on a source that reaches no such bed. Counting the beds above the limit is only tested,
+  and so is the answer "No reductions are needed", which skips the proved calculation.
 - **Sources that nobody controls.** Neither set of cuts asks anything of one, and the equal cut is
   the same at all the others. A limit is refused just when no cuts in the controllable sources could
-  meet it, by the same sums, and so never if every source is controllable. The refusal names each
-  bed and weather that would stay above, and no others. The level that it gives is only tested.
+  meet it, and so never if every source is controllable. The refusal names each bed and weather that
+  would stay above, and no others. The level that it gives is only tested.
 - **Measures.** Those chosen are distinct, their cost is added up correctly, and it's never above
   the budget. Each combined cut is the exact one, rounded down once. A bed counts as within the
-  limit just when, in each kind of weather, it already is or those cuts bring it within, by the same
-  sums as for reductions. Its result is the true one of the four.
+  limit just when, in each kind of weather, it already is or those cuts bring it within. Its result
+  is the true one of the four.
 - **The search for measures.** Unless it was cut short, no affordable choice has more beds within,
   or as many for less money, or as many for the same money with fewer measures. It's never cut short
   with up to 20 measures and 50 beds. Even when it is, no chosen measure could be dropped without
@@ -158,9 +159,9 @@ Proved, for every input:
 Checked on every run:
 - No concentration is infinite or NaN. The arithmetic panics at an overflow, and it's proved that
   none gets past that check. That no file can cause one is only tested.
-- No other cuts in the controllable sources could spare more load than the targeted ones, beyond
-  0.01% of their load for rounding and a millionth for error. If that can't be shown, the report
-  says so.
+- The targeted cuts remove the least load, to within 0.01% of all the controllable load, and a
+  millionth more for error. If that can't be shown, the report says so. The check itself is only
+  tested, and so is working out how much of the limit is left for the controllable sources.
 
 Only tested:
 - Reading the file, including that a name with `#` in it is read whole.
@@ -171,8 +172,7 @@ Only tested:
 - That a search for stations that's cut short does as well as taking the best one each time.
 - That a search for measures that's cut short starts from a good choice, on one case whose best is
   known. Nothing bounds how far from the best it may be.
-- Handing the beds, the measures and the options to that search, and the levels that are printed for
-  a bed after its cuts or measures.
+- The levels that are printed for a bed after its cuts or measures.
 - The printed reports. Those of generated estuaries are read back, the stations are compared with
   every other choice, and the estuary is solved again with the printed cuts made.
 
