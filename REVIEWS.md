@@ -60,3 +60,67 @@ examples/heron.estuary, and "the wildfowl" is the source line in README.md.
 
 Two other gaps seem harmless. Shares only went wrong below 1e-320 per 100 mL, and `beds` took 20 s
 on a grid of 100,000 reaches with 20 sources.
+
+## 2027-01-08, a second look, where the first didn't go
+**No bug found.**
+
+### What was tried
+- Lopsided files: 30,000 equal sources at one bed, 50,000 sources in six reaches, and 50,000 each of
+  beds and stations. Wheels, layered grids, 400 reaches that are all linked, and 5,000 sources on a
+  grid. Each took under 10 s. Choosing among 3,000 stations for 3,000 sources took 28 s.
+- `reductions` on 12,000 random estuaries, many with nearly identical beds, with mixing from 1e-3 to
+  1e9 and loads from 1 to 1e20. None panicked, or warned that its cuts might not be the least.
+- 4,000 estuaries, each rewritten with its lines shuffled, links turned around, and dry and wet
+  swapped. The beds' exposures, the total cuts, the number of stations, and the measures' cost and
+  beds within all agreed.
+- 700 choices among 24 to 90 measures. Nine were cut short, and no better choice was found for them.
+- Names with joiners, right-to-left text, quotes and `=`, numbers of up to 100,000 digits, repeated
+  options, a folder as the file, and closed standard input and output.
+
+### More known gaps, for the owner to decide
+Each follows from README.md or NOTES.md, or is something that they don't rule out. The likeliest to
+hurt is first. "The bay" is these lines:
+
+    estuary salinity=34 decay=0
+    reach Bay volume=1e6
+    link Bay sea flow=0 mixing=10
+    bed Flats reach=Bay
+
+8. **The file's order decides which of two like sources gets the targeted cut.** Add
+   `source "Mill Farm" reach="Mill Creek" load=3e11/1.2e12` to Heron, a twin of Septic tanks. With
+   `--limit 230`, whichever comes later in the file is asked for 100%, and the other for 26.92%.
+   Both ways remove the least load, but the report doesn't say that there was a choice. Should
+   such sources share the cut?
+9. **Many small sources can be most of the runoff, and go unmentioned by `stations`.** In Heron,
+   replace Dairy farms, and its measures, with ten farms of `load=4e10/9e11` in the same reach.
+   Together they bring 70% at the worst bed in wet weather, but none is main. `stations --max 6`
+   picks 3, shows every main source as covered, and names no farm. Should it say how much of the
+   runoff is from sources that aren't main?
+10. **Measures that compound to more than 99.99% count as 99.99%.** In the bay, give a source
+    `load=1e16`, and measures with `cut=99` and `cut=99.9`. Together they'd leave 11.57, but they're
+    counted as leaving 115.74. `measures --limit 14` funds neither, says "ABOVE: even with every
+    measure", and shows nothing of the rounding. Treatment and then UV could well be that strong.
+11. **A file with no sources gets a clean bill.** For the bay alone, `reductions --limit 14` says
+    "No reductions are needed", and exits with 0. A file with no beds is refused, and this could be.
+12. **A search that's cut short can say "needs more budget" when the budget is enough.** Add these
+    lines to the bay, with the last two repeated for Home1 to Home80. `measures --limit 590 --budget
+    200000` chooses nothing, though UV and Fence would bring Flats to 578.70 for just that. It finds
+    them if the Pump line is removed. The report does say that it was cut short.
+
+        source Works reach=Bay load=2e12
+        source Farm reach=Bay load=2e12
+        source Marina reach=Bay load=3e11
+        source Drain reach=Bay load=3e11
+        measure UV source=Works cut=90 cost=100000
+        measure Fence source=Farm cut=90 cost=100000
+        measure Pump source=Marina cut=90 cost=5000
+        measure Tank source=Drain cut=90 cost=110000
+        source Home1 reach=Bay load=5e10
+        measure Repair1 source=Home1 cut=90 cost=10000
+
+13. **`cost=250.000` is read as 250,** though a point in a whole number more likely marks thousands.
+    `--budget 500.000` is likewise 500.
+
+One more seems harmless, since it took loads that are billions of times apart. An outfall of 1e17
+that reached no bed made the targeted cuts in three sources of about 1e7 remove nearly six times the
+least load. The report still called them the least, which README.md's 0.01% of all the load allows.
