@@ -58,6 +58,22 @@ const geese = """
   bed Flats reach=Creek
   """
 
+// Outfall brings 222 to Quay, and 0.000155 to Bridge.
+const upriver = """
+  estuary salinity=34 decay=1
+  reach Head volume=5e7
+  reach Mid volume=5e7
+  reach Mouth volume=1e6
+  river R reach=Head flow=20
+  link Head Mid flow=20 mixing=0.5
+  link Mid Mouth flow=20 mixing=0.5
+  link Mouth sea flow=20 mixing=20
+  source Outfall reach=Mouth load=1e13
+  bed Flats reach=Mouth
+  station Bridge reach=Head access=yes
+  station Quay reach=Mouth access=yes
+  """
+
 fn with_tool(scene: fn()) {
   scenarios.run(main, autostart: false, files: [("heron", heron), ("fork", fork.bytes)], scene)
 }
@@ -173,6 +189,33 @@ test "a source that's exactly on the detection limit is seen" with scenarios {
   with_tool(() => {
     expect run_command("stations - --max 1 --detection 100", input: dead_end).stdout
       .starts_with("Chose 1 station")
+  })
+}
+
+test "a trace isn't cover, even if no other station is accessible" with scenarios {
+  no_quay = upriver.replace("Mouth access=yes", "Mouth access=no")
+  with_tool(() => {
+    expect run_command("stations - --max 2", input: no_quay) == printed("""
+      Chose 0 stations of at most 2
+
+      Main source  Share at all beds  Covered by
+      Outfall                100.00%  NOT COVERED: only inaccessible stations can pick it out
+      """)
+  })
+}
+
+test "of two stations that cover the same, the stronger is chosen" with scenarios {
+  detection = each("--detection 0", "")
+  with_tool(() => {
+    expect run_command("stations - --max 2 {detection}", input: upriver) == printed("""
+      Chose 1 station of at most 2
+
+      Station  Reach  Covers
+      Quay     Mouth  Outfall
+
+      Main source  Share at all beds  Covered by
+      Outfall                100.00%  Quay
+      """)
   })
 }
 
