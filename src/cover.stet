@@ -1,8 +1,11 @@
 // Chooses the few sites that together cover the greatest weight of items, by branch and bound.
 part proofs/cover_bound, proofs/cover_search
 
-// `items` are positions in the list of weights, without repeats.
-pub data Site { is_accessible: Bool, items: List<Size> }
+import ./amount { Amount }
+
+// `items` are positions in the list of weights, without repeats. `strength` only decides between
+// sites that would serve as well as each other.
+pub data Site { is_accessible: Bool, items: List<Size>, strength: Amount }
 
 // `is_best` is false if the search ran out of effort before it had ruled out every other choice.
 pub data Choice { sites: List<Size>, is_best: Bool }
@@ -50,6 +53,34 @@ pub spec fn is_unbeaten(chosen: [Size], sites: [Site], weights: [Size], allowed:
 pub spec fn adds_nothing(site: Size, chosen: [Size], sites: [Site], weights: [Size]) -> Bool {
   every item, weight in weights {
     if weight > 0 and covers(sites, site, item) { is_covered(item, chosen, sites) }
+  }
+}
+
+// Whether `other` could take the place of the chosen site `site`, with no cover lost.
+pub spec fn can_replace(
+  other: Size,
+  site: Size,
+  chosen: [Size],
+  sites: [Site],
+  weights: [Size],
+) -> Bool {
+  other < sites.size
+    and sites[other].is_accessible
+    and not chosen.has(other)
+    and every item, weight in weights {
+      if weight > 0 and covers(sites, site, item) {
+        covers(sites, other, item)
+          or any kept in chosen { kept != site and covers(sites, kept, item) }
+      }
+    }
+}
+
+// Whether no site that could take its place is stronger by more than a billionth.
+pub spec fn is_strongest(site: Size, chosen: [Size], sites: [Site], weights: [Size]) -> Bool {
+  site < sites.size and every other in 0..sites.size {
+    if can_replace(other, site, chosen, sites, weights) {
+      sites[other].strength.value <= sites[site].strength.value * 1.000000001
+    }
   }
 }
 
@@ -258,6 +289,9 @@ pub fn choose(sites: [Site], weights: [Size], allowed: Size, effort: Int = usual
       if site.is_accessible { adds_nothing(at, result.sites, sites, weights) }
     }
   }
+
+  // Nor does it keep a site that a stronger one could replace.
+  claim every site in result.sites { is_strongest(site, result.sites, sites, weights) }
 
   var open = List<Size>()
   for at, site in sites {

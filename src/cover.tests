@@ -1,6 +1,8 @@
 import random
 
-fn site(take items: List<Size>) -> Site { Site { is_accessible: true, items } }
+fn site(take items: List<Size>, strength: F64 = 1.0) -> Site {
+  Site { is_accessible: true, items, strength: Amount(strength) }
+}
 
 // The widest site is a trap, since the other two cover everything.
 fn trap() -> List<Site> { [site([1, 2, 3, 4]), site([0, 1, 2]), site([3, 4, 5])] }
@@ -36,6 +38,7 @@ test "no permitted choice covers more, or as much with fewer sites" (
   sites = drawn.map(((access, some_bits, other_bits)) => Site {
     is_accessible: access % 5 != 4,
     items: positions.filter(item => ((some_bits & other_bits) >> item) % 2 == 1),
+    strength: Amount(F64(access / 5)),
   })
 
   weights = drawn_weights.map(weight => Size(weight))
@@ -56,7 +59,7 @@ test "a search that's cut short anywhere does as well as the greedy choice" (
 ) {
   var rng = random.new(seed)
   positions = List.filled_by(10, at => Size(at))
-  sites = positions.map(_ => site(positions.filter(_ => rng.below(4) == 0)))
+  sites = positions.map(_ => site(positions.filter(_ => rng.below(4) == 0), rng.float()))
   weights = positions.map(at => Size(1024 + (1 << at)))  // No two sets of items tie.
   allowed = 1 + rng.below(6)
 
@@ -69,5 +72,39 @@ test "a search that's cut short anywhere does as well as the greedy choice" (
   expect weight_of(chosen, sites, weights) >= weight_of(greedy, sites, weights)
   for at in 0..chosen.size {
     expect weight_of(chosen[..at + 1], sites, weights) > weight_of(chosen[..at], sites, weights)
+  }
+}
+
+test "a site gives way only to one that's stronger by more than a billionth" {
+  (strength, chosen) = each((0.5, 0), (1.0, 0), (1.0000000009, 0), (1.0000000011, 1))
+  expect choose([site([0]), site([0], strength)], [1], 2).sites == [Size(chosen)]
+}
+
+test "strength earns no visit, and costs no cover" {
+  expect choose([site([0], 9.0), site([1], 9.0), site([0, 1])], [1, 1], each(1, 2)).sites == [2]
+}
+
+test "wherever the search stops, no site could be swapped for a stronger one" (
+  seed: u32,
+  effort: u8?,
+) {
+  var rng = random.new(seed)
+  items = List.filled_by(4 + rng.below(8), at => Size(at))
+  weights = items.map(_ => Size(1 + rng.below(3)))
+  sites = List.filled_by(14, _ => Site {
+    ..site(items.filter(_ => rng.below(3) == 0), F64(rng.below(20))),
+    is_accessible: rng.below(6) > 0,
+  })
+
+  allowed = 1 + rng.below(5)
+  chosen = choose(sites, weights, allowed, effort: Int(effort else 0)).sites
+  covered = Set.of(chosen.flat_map(at => sites[at].items))
+  for weaker in chosen {
+    for at, other in sites {
+      if chosen.has(at) or not other.is_accessible { continue }
+      swapped = chosen.filter(kept => kept != weaker).flat_map(kept => sites[kept].items)
+      expect other.strength.value <= sites[weaker].strength.value
+        or not Set.of(swapped + other.items).has_all(covered)
+    }
   }
 }

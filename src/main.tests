@@ -204,6 +204,16 @@ test "a trace isn't cover, even if no other station is accessible" with scenario
   })
 }
 
+test "unless it's told otherwise, stations only counts what gives a sample one organism"
+    with scenarios {
+  level = each(1e-30, 0.01, 0.5, 0.999999, 1.0, 1.000001, 40.0)
+  input = "{cove}\nstation Slip reach=Cove access=yes".replace("8.64e11", "{8.64e9 * level}")
+  with_tool(() => {
+    expect run_command("stations - --max 1", input: input).stdout
+      .starts_with(if level < 1.0 { "Chose 0 stations" } else { "Chose 1 station" })
+  })
+}
+
 test "of two stations that cover the same, the stronger is chosen" with scenarios {
   detection = each("--detection 0", "")
   with_tool(() => {

@@ -2,7 +2,7 @@
 // text.
 import random
 import ./helpers { level_file, random_file }
-import ./layout { Flow, Link, Place }
+import ./layout { Flow, Link, Place, Station }
 import ./measure_model { cut_of }
 import ./problems
 import ./reader
@@ -202,6 +202,35 @@ test "the printed stations are the best that are allowed, and cover what's said"
     for later in chosen[at + 1..] {
       expect worth(watched_by(chosen[..at] + [later], covered), brought)
         <= worth(watched_by(chosen[..at + 1], covered), brought) + rounding
+    }
+  }
+}
+
+test "no printed station could be swapped for a stronger one without losing cover" (
+  seed: u32,
+  visits: Visits,
+) {
+  // Every reach gets a station, so that there's more often a choice.
+  var layout = reader.read_layout(random_file(seed))
+  for reach in 0..layout.reaches.size {
+    layout.stations.push(Station { name: "t{layout.stations.size}", reach, is_accessible: true })
+  }
+
+  model = StationModel { layout, policy: drawn_policy(seed) }
+  covered = model.covered()
+  strengths = List.filled_by(covered.size, at => {
+    reach = layout.stations[at].reach
+    covered[at].sum(((source, weather)) => each_alone(layout, weather, reach)[source])
+  })
+
+  text = stations(Estuary(layout), model.policy, visits)
+  chosen = rows_under("Station", text).map(row => position(row[0]))
+  for weaker in chosen {
+    for at, other in layout.stations {
+      if chosen.has(at) or not other.is_accessible { continue }
+      swapped = chosen.filter(kept => kept != weaker) + [Size(at)]
+      expect strengths[at] <= strengths[weaker] * 1.000000001
+        or not watched_by(swapped, covered).has_all(watched_by(chosen, covered))
     }
   }
 }

@@ -110,6 +110,13 @@ fn sightings_at(
   found
 }
 
+// What the sighted sources bring to a place, added up over the weathers in which they're sighted.
+fn strength_at(place: Contributions, sightings: [Sighting]) -> Amount {
+  amount.total(sightings.flat_map(sighting => {
+    sighting.weathers.map(weather => place.during(weather)[sighting.source])
+  }))
+}
+
 // What each source brings to all the beds, in dry and wet weather together.
 fn overall_runoff(beds: [BedExposure], source_count: Size) -> List<Amount> {
   claim result.size == source_count
@@ -145,6 +152,7 @@ pub data Survey {
   main: ByWeather<List<Bool>>,     // For each of the layout's sources, whether it's a main one.
   item_shares: List<FinePercent>,  // At the positions that `item_of` gives.
   covered: List<List<Sighting>>,   // The main sources that each of the layout's stations covers.
+  strengths: List<Amount>,         // What those sources bring to each station.
 }
 
 fn at_stations(estuary: Estuary) -> List<Contributions> {
@@ -211,11 +219,15 @@ pub fn survey(estuary: Estuary, policy: Policy) -> Survey {
   source_count = estuary.layout.sources.size
   beds = exposure.at_beds(estuary)
   main = by_weather(weather => main_during(weather, beds, source_count, policy.main_share))
+  places = at_stations(estuary)
+  covered = places.map(place => sightings_at(place, main, policy))
+  strengths = List.filled_by(places.size, at => strength_at(places[at], covered[at]))
   Survey {
     main_sources: list_main(main, overall_runoff(beds, source_count)),
     main,
     item_shares: item_shares(beds, source_count),
-    covered: at_stations(estuary).map(place => sightings_at(place, main, policy)),
+    covered,
+    strengths,
   }
 }
 
@@ -257,6 +269,7 @@ fn Survey.sites(self, stations: [Station]) -> List<Site> {
   List.filled_by(stations.size, at => Site {
     is_accessible: stations[at].is_accessible,
     items: items_of(@covered[at]),
+    strength: @strengths[at],
   })
 }
 
@@ -307,6 +320,16 @@ pub fn choose_stations(estuary: Estuary, surveyed: Survey, max_stations: Size) -
       surveyed.sites(estuary.layout.stations),
       surveyed.weights(estuary.layout.sources.size),
       max_stations,
+    )
+  }
+
+  // The lab is never sent to a station if a stronger one would lose it no cover.
+  claim every station in result.sites {
+    cover.is_strongest(
+      station,
+      result.sites,
+      surveyed.sites(estuary.layout.stations),
+      surveyed.weights(estuary.layout.sources.size),
     )
   }
 
