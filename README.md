@@ -17,11 +17,12 @@ stations, works out the reductions that meet a limit, and chooses measures to fu
   contribution and share at each. Shares aren't reliable below about 1e-300 per 100 mL.
 - `stations` picks at most `--max` accessible stations. A *main source* supplies at least 10% of the
   runoff at some bed (`--share`). A station *covers* it if, in the same weather, it supplies that
-  share there too, and at least `--detection` per 100 mL (0 by default). A source needs cover in
-  each kind of weather in which it's main, and that cover is worth what it then brings to all the
-  beds. The choice is the one that's worth most, with the fewest stations. "Covered by" names the
-  chosen stations that cover a source when it's main, or says why there are none. If that depends on
-  the weather it gives both, as in `dry: Mill Ford, North Jetty; wet: Mill Ford`.
+  share there too, and at least `--detection` per 100 mL. That's 1 by default, since a sample can't
+  show less than one organism, and may be 0. A source needs cover in each kind of weather in which
+  it's main, and that cover is worth what it then brings to all the beds. The choice is the one
+  that's worth most, with the fewest stations. "Covered by" names the chosen stations that cover a
+  source when it's main, or says why there are none. If that depends on the weather it gives both,
+  as in `dry: Mill Ford, North Jetty; wet: Mill Ford`.
 - `reductions` gives two ways to bring every bed within `--limit` in both kinds of weather: the
   smallest equal cut at every controllable source, and the targeted cuts that remove the least load.
   See "Sources that nobody controls".

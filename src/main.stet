@@ -36,7 +36,7 @@ type Concentration = F64 where it >= 0.0, "can't be negative"
 data Sampling {
   max: Size,                       // the most stations that the lab can visit
   share: Share = 10,               // the share of a place's runoff that makes a source a main one
-  detection: Concentration = 0.0,  // the least that a source must add to a sample, per 100 mL
+  detection: Concentration = 1.0,  // the least that a source must add to a sample, per 100 mL
 }
 
 data Target {

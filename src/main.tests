@@ -261,7 +261,7 @@ test "a visit goes to the source that brings more, however much a third one brin
     """
 
   with_tool(() => {
-    expect run_command("stations - --max 2", input: coves).stdout.ends_with("""
+    expect run_command("stations - --max 2 --detection 0", input: coves).stdout.ends_with("""
       Outfall                100.00%  Pipe
       Farm                     0.00%  Ford
       Gulls                    0.00%  NOT COVERED: needs more stations
@@ -273,6 +273,24 @@ test "a visit goes to the source that brings more, however much a third one brin
 test "with visits to spare, every main source is covered in each weather" with scenarios {
   with_tool(() => {
     expect run_command("stations heron --max 6") == printed("""
+      Chose 4 stations of at most 6
+
+      Station       Reach          Covers
+      Mill Ford     Mill Creek     Dairy farms (wet only), Sewage works (dry only), Septic tanks
+      North Jetty   North Channel  Dairy farms (wet only), Sewage works, Septic tanks (dry only), Storm drain (wet only)
+      South Slip    South Channel  Dairy farms (wet only), Sewage works, Marina
+      Heron Bridge  Upper Heron    Dairy farms, Sewage works (dry only)
+
+      Main source   Share at all beds  Covered by
+      Dairy farms              42.77%  dry: Heron Bridge; wet: Mill Ford, North Jetty, South Slip, Heron Bridge
+      Septic tanks             28.95%  dry: Mill Ford, North Jetty; wet: Mill Ford
+      Sewage works             23.59%  dry: Mill Ford, North Jetty, South Slip, Heron Bridge; wet: North Jetty, South Slip
+      Storm drain               2.69%  North Jetty
+      Marina                    2.00%  South Slip
+      """)
+
+    // If a trace will do, North Jetty saves a visit, however much stronger Heron Bridge is.
+    expect run_command("stations heron --max 6 --detection 0") == printed("""
       Chose 3 stations of at most 6
 
       Station      Reach          Covers
@@ -293,6 +311,21 @@ test "with visits to spare, every main source is covered in each weather" with s
 test "with too few visits, a source's other weather can outweigh another source" with scenarios {
   with_tool(() => {
     expect run_command("stations heron --max 2") == printed("""
+      Chose 2 stations of at most 2
+
+      Station      Reach          Covers
+      Mill Ford    Mill Creek     Dairy farms (wet only), Sewage works (dry only), Septic tanks
+      North Jetty  North Channel  Dairy farms (wet only), Sewage works, Septic tanks (dry only), Storm drain (wet only)
+
+      Main source   Share at all beds  Covered by
+      Dairy farms              42.77%  dry: NOT COVERED: needs more stations; wet: Mill Ford, North Jetty
+      Septic tanks             28.95%  dry: Mill Ford, North Jetty; wet: Mill Ford
+      Sewage works             23.59%  dry: Mill Ford, North Jetty; wet: North Jetty
+      Storm drain               2.69%  North Jetty
+      Marina                    2.00%  NOT COVERED: needs more stations
+      """)
+
+    expect run_command("stations heron --max 2 --detection 0") == printed("""
       Chose 2 stations of at most 2
 
       Station      Reach          Covers
@@ -373,7 +406,7 @@ test "a spare visit goes to a source that's unwatched in one weather, however fa
   // Buoy sees both sources in wet weather, but Drain swamps Farm's trace there in dry.
   faint = fork.replace("864e8/", "1e-9/").replace("0/1728e8", "1728e8").replace("=no", "=yes")
   with_tool(() => {
-    expect run_command("stations - --max 3", input: faint).stdout.starts_with("""
+    expect run_command("stations - --max 3 --detection 0", input: faint).stdout.starts_with("""
       Chose 2 stations of at most 3
 
       Station  Reach  Covers
