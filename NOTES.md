@@ -29,6 +29,8 @@
     "needs more budget" if all the measures together are affordable.
 14. `reductions` never asks for a cut from a source that isn't controllable.
 15. A file in which every source is controllable gets the same answers as one without that field.
+16. No chosen station could be swapped for a stronger one without losing cover, even if the search
+    was cut short.
 
 ## Other rules that a user would notice
 - A line, and any comment on it, ends at LF, CR LF, CR or any other of Unicode's line endings.
@@ -55,12 +57,13 @@
   all sources bring there in both. That's taken to 12 decimals of a percent, is never nothing, and
   counts once however many stations cover it.
 - The stations chosen are those that are worth most, and then the fewest. Any of several equal
-  choices may be given. They're listed by how much each adds to those before it.
+  choices that keep rule 16 may be given, so it needn't be the strongest in total. They're listed by
+  how much each adds to those before it.
 - "Covered by" has an entry for each weather in which the source is main: the chosen stations that
   cover it then, or why none does. Two that differ are printed as `dry: …; wet: …`, and otherwise
   the entry is printed once.
 - If the search for stations runs out of steps, after a few seconds, it gives the best choice that
-  it has found and says so.
+  it has found and says so. Even then, no chosen station could be dropped without losing cover.
 - Both the smallest equal cut and the targeted cuts that remove the least load are given. Dry and
   wet loads count alike, and only controllable sources make either.
 - A source that isn't controllable still counts in every level and in "(all the load)". Only

@@ -22,7 +22,7 @@ stations, works out the reductions that meet a limit, and chooses measures to fu
   it's main, and that cover is worth what it then brings to all the beds. The choice is the one
   that's worth most, with the fewest stations. "Covered by" names the chosen stations that cover a
   source when it's main, or says why there are none. If that depends on the weather it gives both,
-  as in `dry: Mill Ford, North Jetty; wet: Mill Ford`.
+  as in `dry: Mill Ford, North Jetty; wet: Mill Ford`. See "Reading the choice of stations".
 - `reductions` gives two ways to bring every bed within `--limit` in both kinds of weather: the
   smallest equal cut at every controllable source, and the targeted cuts that remove the least load.
   See "Sources that nobody controls".
@@ -66,6 +66,13 @@ it's part of its word, so `Lease#4` and `"Lease #5"` are names, and `volume=1000
 The flows into each reach have to equal the flows out exactly, and its water has to have a way to
 the sea. Each reach is taken to be well mixed, and the sea to be free of runoff. Concentrations are
 organisms per 100 mL. To describe a polluted river, add a source in the reach that it enters.
+
+## Reading the choice of stations
+
+A station's *strength* is what the sources that it covers bring there, added up over the weathers in
+which it covers them. A station is never chosen if an unchosen accessible one, stronger by more than
+a billionth, could take its place with no cover lost. Worth, and then the fewest stations, come
+first. So strength never earns an extra visit, but raising `--detection` can.
 
 ## Sources that nobody controls
 
@@ -135,8 +142,10 @@ Proved, for every input:
 - **Stations.** Those chosen are distinct, accessible and no more than the maximum. If they're
   fewer, no main source goes unwatched in any weather in which an accessible station covers it.
   Unless the search was cut short, no permitted choice is worth more, or as much with fewer
-  stations. Cover for a main source counts once in each weather, and is always worth something. How
-  much it's worth, and the order of the stations, are only tested.
+  stations. Even if it was, no chosen station could be swapped for an accessible one that's stronger
+  by more than a billionth without losing cover. Cover for a main source counts once in each
+  weather, and is always worth something. How much it's worth, adding up a station's strength, and
+  the order of the stations are only tested.
 - **Covered by.** It names just the chosen stations that cover the source, or gives the true reason
   why none does. Dry and wet are given separately just when the source is main in both and they
   differ.

@@ -1,5 +1,5 @@
 // Chooses the few sites that together cover the greatest weight of items, by branch and bound.
-part proofs/cover_bound, proofs/cover_search
+part cover_swaps, proofs/cover_bound, proofs/cover_search, proofs/cover_swaps
 
 import ./amount { Amount }
 
@@ -104,10 +104,10 @@ spec fn Branch.is_valid(self, problem: Problem) -> Bool {
     }
 }
 
-fn Branch.gain(self, site: Site) -> Int {
-  claim result == total_weight(site.items, @uncovered)
+fn Site.gain(self, uncovered: [Size]) -> Int {
+  claim result == total_weight(@items, uncovered)
 
-  site.items.sum(item => Int(@uncovered[item]))
+  @items.sum(item => Int(uncovered[item]))
 }
 
 // Marks a site's items as covered, and returns the weight of those that weren't already.
@@ -187,7 +187,7 @@ fn Search.may_be_beaten(self, branch: Branch, sites: [Site], room: Size) -> Bool
     }
   }
 
-  gains = branch.open.map(site => branch.gain(sites[site])).sorted_by(gain => -gain)
+  gains = branch.open.map(site => sites[site].gain(branch.uncovered)).sorted_by(gain => -gain)
   prove are_gains(gains, branch, sites)
   in_reach = branch.weight_in_reach(sites)
   var gained = 0
@@ -255,7 +255,7 @@ fn Search.explore(edit self, take branch: Branch, problem: Problem) {
 
     is_first = false
     @effort_left -= branch.uncovered.size + branch.open.sum(site => 1 + sites[site].items.size)
-    site = branch.open.max_by(site => branch.gain(sites[site]))
+    site = branch.open.max_by(site => sites[site].gain(branch.uncovered))
       else panic("a branch that may do better has an open site")
     spec whole = branch
     spec before = self
@@ -304,6 +304,10 @@ pub fn choose(sites: [Site], weights: [Size], allowed: Size, effort: Int = usual
 
   var search = Search { effort_left: effort }
   root = Branch { chosen: [], open, covered_weight: 0, uncovered: weights }
-  search.explore(root, Problem { sites, weights, allowed })
-  Choice { sites: search.best, is_best: search.is_complete }
+  problem = Problem { sites, weights, allowed }
+  search.explore(root, problem)
+  strongest = problem.strengthened(search.best)
+  listed = problem.in_order(strongest)
+  proof wider_weighs_more(listed, strongest, sites, weights)
+  Choice { sites: listed, is_best: search.is_complete }
 }

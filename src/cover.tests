@@ -84,7 +84,14 @@ test "strength earns no visit, and costs no cover" {
   expect choose([site([0], 9.0), site([1], 9.0), site([0, 1])], [1, 1], each(1, 2)).sites == [2]
 }
 
-test "wherever the search stops, no site could be swapped for a stronger one" (
+test "a site that a search cut short doesn't need is dropped, and not swapped for a stronger" {
+  sites = trap() + [site([0], 9.0), site([6], 0.5)]
+  weights: List<Size> = [2, 2, 2, 2, 2, 2, 1]
+  expect choose(sites[..4], weights, 3, effort: 0).sites == [1, 2]
+  expect choose(sites, weights, 3, effort: 0).sites == [1, 2, 4]
+}
+
+test "wherever the search stops, no site could be dropped, or swapped for a stronger one" (
   seed: u32,
   effort: u8?,
 ) {
@@ -100,11 +107,12 @@ test "wherever the search stops, no site could be swapped for a stronger one" (
   chosen = choose(sites, weights, allowed, effort: Int(effort else 0)).sites
   covered = Set.of(chosen.flat_map(at => sites[at].items))
   for weaker in chosen {
+    rest = chosen.filter(kept => kept != weaker).flat_map(kept => sites[kept].items)
+    expect not Set.of(rest).has_all(covered)
     for at, other in sites {
       if chosen.has(at) or not other.is_accessible { continue }
-      swapped = chosen.filter(kept => kept != weaker).flat_map(kept => sites[kept].items)
       expect other.strength.value <= sites[weaker].strength.value
-        or not Set.of(swapped + other.items).has_all(covered)
+        or not Set.of(rest + other.items).has_all(covered)
     }
   }
 }
