@@ -416,6 +416,78 @@ test "a spare visit goes to a source that's unwatched in one weather, however fa
   })
 }
 
+test "small farms that together bring most of a bed's runoff are pointed out" with scenarios {
+  var farms = heron.utf8_lossy().lines().filter(line => not line.contains("Dairy farms")).join("\n")
+  for at in 1..=10 {
+    farms.add("\nsource Farm{at} reach=\"Upper Heron\" load=4e10/9e11")
+  }
+
+  with_tool(() => {
+    expect run_command("stations - --max 6", input: farms) == printed("""
+      Chose 3 stations of at most 6
+
+      Station      Reach          Covers
+      Mill Ford    Mill Creek     Sewage works (dry only), Septic tanks
+      North Jetty  North Channel  Sewage works, Septic tanks (dry only), Storm drain (wet only)
+      South Slip   South Channel  Sewage works, Marina
+
+      Main source   Share at all beds  Covered by
+      Septic tanks             28.94%  dry: Mill Ford, North Jetty; wet: Mill Ford
+      Sewage works             23.59%  dry: Mill Ford, North Jetty, South Slip; wet: North Jetty, South Slip
+      Storm drain               2.69%  North Jetty
+      Marina                    1.99%  South Slip
+
+      Bed           Weather  From sources that aren't main
+      Heron Flats   dry                             15.67%
+      Heron Flats   wet                             70.19%
+      Mill Bank     wet                             20.96%
+      Oyster Point  dry                             12.56%
+      Oyster Point  wet                             46.80%
+      Cockle Sands  wet                             53.80%
+      """)
+
+    expect run_command("stations - --max 6 --share 100", input: farms)
+      == printed("No source supplies 100.00% of the runoff at any bed, so no stations are chosen.")
+  })
+}
+
+test "a source that's only main in wet weather counts among the others in dry" with scenarios {
+  coves = """
+    estuary salinity=34 decay=0
+    reach East volume=1000
+    reach West volume=1000
+    link East sea flow=0 mixing=10
+    link West sea flow=0 mixing=10
+    source Farm reach=East load=7776e8/4320e8
+    source Drain reach=East load=432e8/4320e8
+    source Boats reach=East load=432e8/0
+    source Works reach=West load=12312e8
+    source Tanks reach=West load=648e8
+    bed "East Bed" reach=East
+    bed "West Bed" reach=West
+    station Slip reach=East access=yes
+    station Quay reach=West access=yes
+    """
+
+  with_tool(() => {
+    expect run_command("stations - --max 2", input: coves) == printed("""
+      Chose 2 stations of at most 2
+
+      Station  Reach  Covers
+      Quay     West   Works
+      Slip     East   Farm, Drain (wet only)
+
+      Main source  Share at all beds  Covered by
+      Works                   57.00%  Quay
+      Farm                    28.00%  Slip
+      Drain                   11.00%  Slip
+
+      Bed       Weather  From sources that aren't main
+      East Bed  dry                             10.00%
+      """)
+  })
+}
+
 test "reductions gives an equal and a targeted set of cuts" with scenarios {
   // Inner needs Farm cut to 100. That leaves 50 at Outer, so Drain's 100 has to be halved.
   with_tool(() => {
