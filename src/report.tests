@@ -158,6 +158,50 @@ test "the main sources are printed largest first, with their shares at all the b
   }
 }
 
+test "at every bed, the main sources and the last table leave out less than a main share" (
+  seed: u32,
+) {
+  // Many like sources in one reach are each too small to be main.
+  var rng = random.new(~seed), layout = reader.read_layout(random_file(seed))
+  for _ in 0..rng.below(3) {
+    reach = rng.below(layout.reaches.size)
+    load = by_weather(_ => Amount([0.0, 1e9, 1e11][rng.below(3)]))
+    for _ in 0..rng.below(12) {
+      layout.sources.push(Source { name: "s{layout.sources.size}", reach, load })
+    }
+  }
+
+  policy = drawn_policy(seed)
+  printed_beds = beds(Estuary(layout))
+  ranked = rows_under("Rank", printed_beds).map(row => row[1])
+  var expected = List<(Text, Text, Int)>(), has_main = false
+  for bed in ranked {
+    for (weather, column) in [("dry", 2), ("wet", 4)] {
+      main = ranked
+        .flat_map(other => printed_shares(printed_beds, other, column))
+        .filter(((_, share)) => share >= policy.main_share.units)
+        .map(((source, _)) => source)
+      has_main = has_main or not main.is_empty()
+      others = printed_shares(printed_beds, bed, column)
+        .sum(((source, share)) => if main.has(source) { 0 } else { share })
+      if others >= policy.main_share.units { expected.push((bed, weather, others)) }
+    }
+  }
+
+  text = stations(Estuary(layout), policy, rng.below(3))
+  expect text.contains("aren't main") == (has_main and not expected.is_empty())
+  if has_main {
+    expect rows_under("Bed ", text).map(row => (row[0], row[1], hundredths(row[2]))) == expected
+  }
+}
+
+// Each source's share at a bed, in hundredths of a percent, from one column of the beds' report.
+fn printed_shares(text: Str, bed: Str, column: Size) -> List<(Text, Int)> {
+  rows_under("Sources at {bed}", text)
+    .filter(row => row[column] != "-")
+    .map(row => (row[0], hundredths(row[column])))
+}
+
 type Visits = Int where 0 <= it <= 3
 
 test "the printed stations are the best that are allowed, and cover what's said" (
