@@ -74,6 +74,11 @@ which it covers them. A station is never chosen if an unchosen accessible one, s
 a billionth, could take its place with no cover lost. Worth, and then the fewest stations, come
 first. So strength never earns an extra visit, but raising `--detection` can.
 
+Many small sources can add up. So the report ends with a table of each bed and weather in which the
+sources that aren't main in that weather together supply at least `--share`, if there are any. It
+adds up the shares that `beds` prints, lists the beds in the same order, and doesn't affect the
+choice. If no source is main at all, the report is one line that says so.
+
 ## Sources that nobody controls
 
 Wildfowl and seals foul the beds too, but nobody can be told to cut their load:
@@ -179,6 +184,7 @@ Only tested:
   reach and of the whole estuary, sums done by hand and the textbook solution for a long channel.
 - The targeted cuts against nearby rivals, in exact arithmetic.
 - That `controllable=yes` changes no answer, and that `controllable=no` changes only `reductions`.
+- The table of runoff from sources that aren't main, against the printed report of `beds`.
 - That a search for stations that's cut short does as well as taking the best one each time.
 - That a search for measures that's cut short starts from a good choice, on one case whose best is
   known. Nothing bounds how far from the best it may be.

@@ -175,14 +175,24 @@ fn tied_level(level: Amount, levels: [Amount]) -> F64 {
   max(level.value, levels[count - 1].value)
 }
 
-// Puts the most exposed bed first. Beds that tie keep their order.
-fn rank(edit beds: List<BedExposure>) {
+// Puts the most exposed bed first. Beds that tie keep their order. They're moved and not copied,
+// since their contributions are most of what's in memory.
+pub fn rank(edit beds: List<BedExposure>) {
   claim is_permutation(beds, old beds)
   claim is_ranked(beds)
 
   levels = beds.map(bed => Amount(bed.exposure())).sorted_by(level => level.value)
-  var keyed = beds.map(bed => (tied_level(Amount(bed.exposure()), levels), bed))
-  prove keyed.map(pair => pair.1) == beds
+  var keyed = List<(F64, BedExposure)>()
+  for at, bed in take replace(edit beds, []) {
+    invariant keyed.map(pair => pair.1) == (old beds)[..at]
+    invariant every pair in keyed {
+      pair.1.exposure() <= pair.0 <= pair.1.exposure() * 1.000000001
+    }
+
+    keyed.push((tied_level(Amount(bed.exposure()), levels), bed))
+  }
+
+  prove keyed.map(pair => pair.1) == old beds
   prove every pair in keyed {
     pair.1.exposure() <= pair.0 <= pair.1.exposure() * 1.000000001
   }
@@ -196,7 +206,14 @@ fn rank(edit beds: List<BedExposure>) {
     every later in earlier..keyed.size { keyed[earlier].0 >= keyed[later].0 }
   }
 
-  beds = keyed.map(((_, bed)) => bed)
+  spec sorted = keyed
+  for at, pair in take keyed {
+    invariant beds == sorted[..at].map(done => done.1)
+
+    beds.push(take pair.1)
+  }
+
+  prove beds == sorted.map(done => done.1)
 }
 
 pub fn ranked_beds(estuary: Estuary) -> List<BedExposure> {

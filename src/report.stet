@@ -8,7 +8,7 @@ import ./exposure { BedExposure, Percent }
 import ./funding { Proposal, Verdict }
 import ./layout { Layout, Source }
 import ./reduction { Plans }
-import ./sampling { Coverage, CoveredBy, Policy, Sighting, Survey }
+import ./sampling { Coverage, CoveredBy, Policy, Remainder, Sighting, Survey }
 import ./scheme { Budget, Problem }
 import ./solution
 import ./weather { Weather, by_weather }
@@ -113,6 +113,15 @@ pub fn stations(estuary: Estuary, policy: Policy, max_stations: Size) -> Text {
   choice_text(choice, surveyed, estuary.layout, max_stations)
 }
 
+fn remainders_table(remainders: [Remainder]) -> Text {
+  var rows: List<List<Text>> = [["Bed", "Weather", "From sources that aren't main"]]
+  for remainder in remainders {
+    rows.push([remainder.bed, remainder.weather.name, percent(remainder.share)])
+  }
+
+  unicode.format_table(rows, [:left, :left, :right])
+}
+
 fn choice_text(choice: Choice, surveyed: Survey, layout: Layout, max_stations: Size) -> Text {
   var text =
     "Chose {choice.sites.size.with_noun("station", "stations")} of at most {max_stations}\n"
@@ -136,7 +145,9 @@ fn choice_text(choice: Choice, surveyed: Survey, layout: Layout, max_stations: S
     ])
   }
 
-  "{text}\n{unicode.format_table(source_rows, [:left, :right])}"
+  text.add("\n{unicode.format_table(source_rows, [:left, :right])}")
+  if not surveyed.remainders.is_empty() { text.add("\n{remainders_table(surveyed.remainders)}") }
+  text
 }
 
 fn removed_text(loads: [Amount], cuts: [Cut]) -> Text {

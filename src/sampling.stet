@@ -144,6 +144,31 @@ fn item_shares(beds: [BedExposure], source_count: Size) -> List<FinePercent> {
   exposure.fine_shares(runoff) else List.filled(runoff.size, FinePercent(0))
 }
 
+// The share of a bed's runoff, in one kind of weather, from the sources that aren't main then.
+pub data Remainder { bed: Text, weather: Weather, share: Percent }
+
+// Those that are as large as a main source's share, in the order of the beds.
+fn large_remainders(
+  beds: [BedExposure],
+  main: ByWeather<List<Bool>>,
+  main_share: Percent,
+) -> List<Remainder> {
+  var found = List<Remainder>()
+  for bed in beds {
+    for weather in Weather.all {
+      shares = exposure.shares(bed.contributions.during(weather)) else continue
+      var share = Percent(0)
+      for source, is_main_now in main.during(weather) {
+        if not is_main_now { share += shares[source] }
+      }
+
+      if share >= main_share { found.push(Remainder { bed: bed.name, weather, share }) }
+    }
+  }
+
+  found
+}
+
 // Both are its share of the runoff at all the beds. One is printed, and the other breaks its ties.
 pub data MainSource { source: Size, overall_share: Percent, fine_share: FinePercent }
 
@@ -153,6 +178,7 @@ pub data Survey {
   item_shares: List<FinePercent>,  // At the positions that `item_of` gives.
   covered: List<List<Sighting>>,   // The main sources that each of the layout's stations covers.
   strengths: List<Amount>,         // What those sources bring to each station.
+  remainders: List<Remainder>,     // The most exposed bed is first.
 }
 
 fn at_stations(estuary: Estuary) -> List<Contributions> {
@@ -217,18 +243,18 @@ pub fn survey(estuary: Estuary, policy: Policy) -> Survey {
   }
 
   source_count = estuary.layout.sources.size
-  beds = exposure.at_beds(estuary)
+  var beds = exposure.at_beds(estuary)
   main = by_weather(weather => main_during(weather, beds, source_count, policy.main_share))
+  main_sources = list_main(main, overall_runoff(beds, source_count))
+  shares = item_shares(beds, source_count)
+  exposure.rank(edit beds)
+  remainders = large_remainders(beds, main, policy.main_share)
+
+  // The stations come last, so that their contributions and the beds' aren't in memory together.
   places = at_stations(estuary)
   covered = places.map(place => sightings_at(place, main, policy))
   strengths = List.filled_by(places.size, at => strength_at(places[at], covered[at]))
-  Survey {
-    main_sources: list_main(main, overall_runoff(beds, source_count)),
-    main,
-    item_shares: item_shares(beds, source_count),
-    covered,
-    strengths,
-  }
+  Survey { main_sources, main, item_shares: shares, covered, strengths, remainders }
 }
 
 spec fn Survey.needs_cover(self, source: Int, weather: Weather) -> Bool {
