@@ -781,8 +781,43 @@ test "measures compound, and the cut as printed decides the level" with scenario
         """)
 
     // Before it's rounded down, the cut would leave 76.5625.
-    expect run_command("measures - --limit 76.565", input: "{cove}\n{measures}").stdout
-      .ends_with("ABOVE: even with every measure\n")
+    expect run_command("measures - --limit 76.565", input: "{cove}\n{measures}") == printed("""
+      Beds above the limit of 76.565 per 100 mL: 1 of 1 now, 1 after
+      Chose 0 measures, costing 0
+
+      Bed    Dry now  Dry after  Wet now  Wet after  Result
+      Flats   100.00     100.00   100.00     100.00  ABOVE: all measures would do, but for rounding
+      """)
+  })
+}
+
+test "measures that remove more than 99.99% aren't written off, whatever the budget"
+    with scenarios {
+  budget = each("", "--budget 0")
+  bays = """
+    estuary salinity=34 decay=0
+    reach Bay volume=1e6
+    link Bay sea flow=0 mixing=10
+    bed Flats reach=Bay
+    source Works reach=Bay load=1e16
+    measure Treatment source=Works cut=99 cost=500000
+    measure UV source=Works cut=99.9 cost=250000
+    reach Cove volume=1e6
+    link Cove sea flow=0 mixing=10
+    bed Bank reach=Cove
+    source Farm reach=Cove load=8.64e11
+    measure Fence source=Farm cut=50 cost=10000
+    """
+
+  with_tool(() => {
+    expect run_command("measures - --limit 14 {budget}", input: bays) == printed("""
+      Beds above the limit of 14 per 100 mL: 2 of 2 now, 2 after
+      Chose 0 measures, costing 0
+
+      Bed       Dry now   Dry after     Wet now   Wet after  Result
+      Flats  1157407.41  1157407.41  1157407.41  1157407.41  ABOVE: all measures would do, but for rounding
+      Bank       100.00      100.00      100.00      100.00  ABOVE: even with every measure
+      """)
   })
 }
 
