@@ -8,7 +8,12 @@ import ./guess
 import ./scheme { Problem, Scheme, Score, cost_of }
 import ./weather { ByWeather }
 
-pub type Verdict = already_within | brought_within | needs_more_budget | beyond_every_measure
+pub type Verdict =
+  | already_within
+  | brought_within
+  | needs_more_budget
+  | lost_to_rounding
+  | beyond_every_measure
 
 pub data Proposal {
   chosen: List<Bool>,  // for each measure
@@ -39,7 +44,7 @@ spec fn is_true_of(verdict: Verdict, bed: BedExposure, chosen: [Bool], problem: 
     :already_within => now and after
     :brought_within => not now and after
     :needs_more_budget => not now and not after and at_best
-    :beyond_every_measure => not now and not after and not at_best
+    :lost_to_rounding | :beyond_every_measure => not now and not after and not at_best
   }
 }
 

@@ -1,5 +1,9 @@
-import ./measure_model { Model }
+import random
+import ./amount { Amount }
+import ./layout { Measure }
+import ./measure_model { Model, left_unrounded, would_do_unrounded }
 import ./scheme { Budget }
+import ./weather { Weather, by_weather }
 
 fn rank_of(score: Score) -> (Int, Int, Int) {
   (-score.beds_within, score.cost, score.measure_count)
@@ -10,6 +14,10 @@ fn verdicts_of(model: Model, chosen: [Bool]) -> List<Verdict> {
     if model.is_within(bed, chosen.map(_ => false)) { return Verdict.already_within }
     if model.is_within(bed, chosen) { return Verdict.brought_within }
     if model.is_within(bed, chosen.map(_ => true)) { return Verdict.needs_more_budget }
+    if would_do_unrounded(bed, model.measures, Amount(F64(model.limit))) {
+      return Verdict.lost_to_rounding
+    }
+
     Verdict.beyond_every_measure
   })
 }
@@ -66,4 +74,33 @@ test "a search that runs out of effort says so, and one that says it finished ha
   if hurried.is_best {
     expect model.score(hurried.chosen) == model.score(propose(problem).chosen)
   }
+}
+
+test "a bed is written off just when all the measures would leave it above, in exact arithmetic" (
+  seed: u32,
+) {
+  var rng = random.new(seed)
+  scale = [1e-320, 1e-300, 1.0, 230.0, 1e70][rng.below(5)]
+  source_count = 1 + rng.below(3)
+  bed = BedExposure("", by_weather(_ => {
+    List.filled_by(source_count, _ => Amount(F64(rng.below(4)) * scale * rng.float()))
+  }))
+
+  // A hundred strong cuts keep a fraction that's too small for a float.
+  cuts: List<Cut> = [99.99, 99.9, 99, 33.33, 12.5, 0.01, 0, 100]
+  kinds = 1 + rng.below(cuts.size)
+  measures = List.filled_by([0, 2, 3, 6, 100][rng.below(5)], _ => Measure {
+    name: "",
+    source: rng.below(source_count),
+    cut: by_weather(_ => cuts[rng.below(kinds)]),
+    cost: 1,
+  })
+
+  (left, divisor) = left_unrounded(bed, measures, Weather.all[rng.below(2)])
+  level = left.divide_to_float(divisor) else panic("it's no more than the bed has now")
+  limit = Amount(level * each(0.0, 0.5, 1.0 - 1.1e-9, 1.0 - 0.9e-9, 1.0, 1.00001, 3.0))
+  beds = [bed]
+  problem = Problem { beds, limit, source_count, measures, budget: rng.below(3) }
+  expect (propose(problem, effort: 0).verdicts == [Verdict.beyond_every_measure])
+    == not would_do_unrounded(bed, measures, limit)
 }

@@ -1,7 +1,15 @@
+import big { Integer }
 import random { Rng }
+import ./amount { Amount }
 
 // Whether two results agree to nine digits.
 pub fn is_close(a: F64, b: F64) -> Bool { (a - b).abs() <= 1e-9 * max(a.abs(), b.abs()) }
+
+// Every float is a whole number of 2^-1200.
+pub fn exactly(part: Amount) -> Integer {
+  (fraction, exponent) = part.value.frexp()
+  Integer.from_int(Int(fraction.ldexp(53))).shl(1200 - 53 + exponent)
+}
 
 fn one_of(edit rng: Rng, choices: [Str]) -> Text { choices[rng.below(choices.size)] }
 

@@ -1,9 +1,10 @@
 // A plain model of the rules for measures, in whole numbers. It shares no arithmetic with the code.
-import big { Nat }
+import big { Integer, Nat }
 import random { Rng }
 import ./amount { Amount }
 import ./excess { Cut }
 import ./exposure { BedExposure, Percent }
+import ./helpers { exactly }
 import ./layout { Measure }
 import ./scheme { Problem, Score }
 import ./weather { ByWeather, Weather, by_weather }
@@ -67,6 +68,34 @@ pub fn Model.is_within(self, bed: BedExposure, chosen: [Bool]) -> Bool {
     }
 
     left <= @limit * 10_000
+  })
+}
+
+// What all the measures leave at a bed, with nothing rounded, as a numerator and a denominator.
+pub fn left_unrounded(
+  bed: BedExposure,
+  measures: [Measure],
+  weather: Weather,
+) -> (Integer, Integer) {
+  var total = Integer.from_int(0)
+  for source, part in bed.contributions.during(weather) {
+    var left = exactly(part)
+    for measure in measures {
+      cut = if measure.source == source { measure.cut.during(weather).units } else { 0 }
+      left = left.mul_int(10_000 - cut)
+    }
+
+    total = total.add(left)
+  }
+
+  (total, exactly(Amount(1.0)).mul(Integer.from_int(10_000).pow(measures.size)))
+}
+
+pub fn would_do_unrounded(bed: BedExposure, measures: [Measure], limit: Amount) -> Bool {
+  Weather.all.all(weather => {
+    (left, divisor) = left_unrounded(bed, measures, weather)
+    allowed = exactly(limit).mul(divisor).mul_int(1_000_000_001)
+    left.mul(exactly(Amount(1.0))).mul_int(1_000_000_000).compare(allowed) <= 0
   })
 }
 

@@ -1,5 +1,6 @@
 import big { Integer }
 import random
+import ./helpers { exactly }
 import ./weather { ByWeather, by_weather }
 
 fn amounts(values: [F64]) -> List<Amount> { values.map(value => Amount(value)) }
@@ -78,12 +79,6 @@ test "a limit of zero is only met if what can't be cut reaches no bed" {
   expect planned([bed([1.0, 0.0], [1.0, 5e-324])], [1.0, 1.0], 0.0, wild: [1]) fails Unattainable {
     ..,
   }
-}
-
-// Every float is a whole number of 2^-1200.
-fn exactly(part: Amount) -> Integer {
-  (fraction, exponent) = part.value.frexp()
-  Integer.from_int(Int(fraction.ldexp(53))).shl(1200 - 53 + exponent)
 }
 
 // This rounds nothing, and shares no arithmetic with the plan.

@@ -243,6 +243,7 @@ table verdict_text(verdict: Verdict) -> Str {
   :already_within       => "already within"
   :brought_within       => "brought within"
   :needs_more_budget    => "ABOVE: needs more budget"
+  :lost_to_rounding     => "ABOVE: all measures would do, but for rounding"
   :beyond_every_measure => "ABOVE: even with every measure"
 }
 

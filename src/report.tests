@@ -457,6 +457,18 @@ fn runoff_after(take layout: Layout, chosen: [Bool]) -> ByWeather<List<Amount>> 
   by_weather(weather => solution.runoff(Estuary(layout), weather))
 }
 
+// The same with all the measures done, one after another, so that no cut is rounded.
+fn runoff_unrounded(take layout: Layout) -> ByWeather<List<Amount>> {
+  for measure in copy layout.measures {
+    for weather in Weather.all {
+      edit load = layout.sources[measure.source].load.during(weather)
+      load = load.times(Amount(F64(10_000 - measure.cut.during(weather).units) / 10_000.0))
+    }
+  }
+
+  by_weather(weather => solution.runoff(Estuary(layout), weather))
+}
+
 fn printed_choice(text: Str, layout: Layout) -> List<Bool> {
   names = rows_under("Measure", text).map(row => row[0])
   layout.measures.map(measure => names.has(measure.name))
@@ -497,7 +509,7 @@ test "with the printed measures done and the estuary solved again, each bed is a
   chosen = printed_choice(text, drawn.layout)
   stages = [chosen.map(_ => false), chosen, chosen.map(_ => true)].map(
     done => runoff_after(drawn.layout, done)
-  )
+  ) + [runoff_unrounded(drawn.layout)]
 
   rows = rows_under("Bed ", text)
   expect rows.map(row => row[0]) == rows_under("Rank", beds(drawn)).map(row => row[1])
@@ -515,7 +527,8 @@ test "with the printed measures done and the estuary solved again, each bed is a
     expect row[5..].join(" ") == match first_within {
       some(0) => "already within"
       some(1) => "brought within"
-      some(_) => "ABOVE: needs more budget"
+      some(2) => "ABOVE: needs more budget"
+      some(_) => "ABOVE: all measures would do, but for rounding"
       none => "ABOVE: even with every measure"
     }
   }
