@@ -31,6 +31,8 @@
 15. A file in which every source is controllable gets the same answers as one without that field.
 16. No chosen station could be swapped for a stronger one without losing cover, even if the search
     was cut short.
+17. A bed reads "even with every measure" only if all the measures, unrounded, would leave it above
+    the limit.
 
 ## Other rules that a user would notice
 - A line, and any comment on it, ends at LF, CR LF, CR or any other of Unicode's line endings.

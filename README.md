@@ -101,8 +101,9 @@ against geese, still counts in `measures`.
 
 A measure is done whole or not at all, and leaves its source's water alone. Measures on one source
 compound, so two of 50% make 75%. In each weather the combined cut is rounded down, once, to a
-hundredth of a percent. That cut is printed, and decides the levels. The other commands refuse a bad
-measure line, and otherwise ignore measures.
+hundredth of a percent, so a combined cut short of 100% counts as at most 99.99%. That cut is
+printed, and decides the choice, the levels and which beds are within. The other commands refuse a
+bad measure line, and otherwise ignore measures.
 
 A bed is within the limit only if it meets it in both kinds of weather. The budget is a whole
 number, 0 or more, and without one there's no ceiling. Of the affordable choices, `measures` takes
@@ -114,6 +115,7 @@ that's true. The exit code is 0 even if beds stay above.
 - `already within`
 - `brought within`
 - `ABOVE: needs more budget`, if all the measures together would bring it within
+- `ABOVE: all measures would do, but for rounding`, if they would with their combined cuts unrounded
 - `ABOVE: even with every measure`
 
 With up to 20 measures and 50 beds the search always finishes. Beyond that it may stop after a few
@@ -165,7 +167,8 @@ Proved, for every input:
 - **Measures.** Those chosen are distinct, their cost is added up correctly, and it's never above
   the budget. Each combined cut is the exact one, rounded down once. A bed counts as within the
   limit just when, in each kind of weather, it already is or those cuts bring it within. Its result
-  is the true one of the four.
+  is the true one of the five, given whether the unrounded cuts would do. Working that out is only
+  tested, against exact arithmetic.
 - **The search for measures.** Unless it was cut short, no affordable choice has more beds within,
   or as many for less money, or as many for the same money with fewer measures. It's never cut short
   with up to 20 measures and 50 beds. Even when it is, no chosen measure could be dropped without

@@ -6,6 +6,7 @@ import ./excess { Cut }
 import ./exposure { BedExposure }
 import ./guess
 import ./scheme { Problem, Scheme, Score, cost_of }
+import ./unrounded
 import ./weather { ByWeather }
 
 pub type Verdict =
@@ -36,7 +37,13 @@ spec fn is_better(rival: [Bool], chosen: [Bool], problem: Problem) -> Bool {
   if saved != 0 { saved > 0 } else { rival.count_of(true) < chosen.count_of(true) }
 }
 
-spec fn is_true_of(verdict: Verdict, bed: BedExposure, chosen: [Bool], problem: Problem) -> Bool {
+spec fn is_true_of(
+  verdict: Verdict,
+  bed: BedExposure,
+  chosen: [Bool],
+  would_do: Bool,
+  problem: Problem,
+) -> Bool {
   now = problem.keeps_within(problem.nothing(), bed)
   after = problem.keeps_within(chosen, bed)
   at_best = problem.keeps_within(problem.everything(), bed)
@@ -44,7 +51,8 @@ spec fn is_true_of(verdict: Verdict, bed: BedExposure, chosen: [Bool], problem: 
     :already_within => now and after
     :brought_within => not now and after
     :needs_more_budget => not now and not after and at_best
-    :lost_to_rounding | :beyond_every_measure => not now and not after and not at_best
+    :lost_to_rounding => not now and not after and not at_best and would_do
+    :beyond_every_measure => not now and not after and not at_best and not would_do
   }
 }
 
@@ -129,10 +137,11 @@ fn Search.explore(edit self, edit branch: Branch, problem: Problem) {
   }
 }
 
-fn verdict_on(bed: Size, best: Scheme, root: Branch) -> Verdict {
+fn verdict_on(bed: Size, best: Scheme, root: Branch, would_do: Bool) -> Verdict {
   if root.least.is_within(bed) { return :already_within }
   if best.is_within(bed) { return :brought_within }
-  if root.most.is_within(bed) { :needs_more_budget } else { :beyond_every_measure }
+  if root.most.is_within(bed) { return :needs_more_budget }
+  if would_do { :lost_to_rounding } else { :beyond_every_measure }
 }
 
 // A few seconds' work, counted in steps so that the answer is the same on every machine. It's
@@ -147,7 +156,7 @@ pub fn propose(problem: Problem, effort: Int = usual_effort) -> Proposal {
   claim result.cuts.wet == problem.cuts_of(result.chosen, :wet)
   claim result.verdicts.size == problem.beds.size
   claim every at, bed in problem.beds {
-    is_true_of(result.verdicts[at], bed, result.chosen, problem)
+    is_true_of(result.verdicts[at], bed, result.chosen, unrounded.would_do(problem)[at], problem)
   }
 
   claim every rival: List<Bool> {
@@ -181,7 +190,8 @@ pub fn propose(problem: Problem, effort: Int = usual_effort) -> Proposal {
   proof scheme.more_loses_no_bed(problem, problem.nothing(), best.chosen)
   proof scheme.more_loses_no_bed(problem, best.chosen, problem.everything())
 
-  verdicts = List.filled_by(problem.beds.size, bed => verdict_on(bed, best, root))
+  would_do = unrounded.would_do(problem)
+  verdicts = List.filled_by(problem.beds.size, bed => verdict_on(bed, best, root, would_do[bed]))
   Proposal {
     chosen: best.chosen,
     cost: best.cost,
