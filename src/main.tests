@@ -1013,6 +1013,22 @@ test "other files that are refused" with scenarios {
   })
 }
 
+test "a file with no sources doesn't get a clean bill" with scenarios {
+  bay = """
+    estuary salinity=34 decay=0
+    reach Bay volume=1e6
+    link Bay sea flow=0 mixing=10
+    bed Flats reach=Bay
+    """
+
+  with_tool(() => {
+    expect run_command("reductions - --limit 14", input: bay)
+      == refused(["the file has no source line"])
+    expect run_command("reductions - --limit 14", input: "{bay}\nsource Drain reach=Bay load=0")
+      == printed("Beds above the limit of 14 per 100 mL: 0 of 1\nNo reductions are needed.")
+  })
+}
+
 test "a comment that ends with a lone carriage return doesn't hide the next line" with scenarios {
   pasted = fork.replace("\nsource Drain", "  # upstream\rsource Drain")
   with_tool(() => {
