@@ -1029,6 +1029,22 @@ test "a file with no sources doesn't get a clean bill" with scenarios {
   })
 }
 
+test "whichever kinds of line are lost, the beds are only reported on if there are sources too"
+    with scenarios {
+  lost = ["bed", "source", "station"].filter(_ => each(false, true))
+  command =
+    each("reaches", "beds", "stations --max 1", "reductions --limit 1", "measures --limit 1")
+  input = fork.lines().filter(line => not lost.any(kind => line.starts_with(kind))).join("\n")
+  with_tool(() => {
+    answer = run_command("{command} -", input: input)
+    if command != "reaches" and lost.first_where(kind => kind != "station") is some(kind) {
+      expect answer == refused(["the file has no {kind} line"])
+    } else {
+      expect answer.exit_code == 0
+    }
+  })
+}
+
 test "a comment that ends with a lone carriage return doesn't hide the next line" with scenarios {
   pasted = fork.replace("\nsource Drain", "  # upstream\rsource Drain")
   with_tool(() => {
