@@ -42,7 +42,8 @@
 - A reach is refused even if it's cut off from the sea in just one kind of weather, since its
   salinity then has no steady value.
 - A mistake in a line stops the reading there, but all unbalanced or cut-off reaches are listed.
-- Every command but `reaches` refuses a file that has no beds.
+- Every command but `reaches` refuses a file that has no beds or no sources. If it has neither, the
+  message is about the beds. A source with a load of 0 is still a source.
 - Several links between the same two places are separate channels. Their mixing adds up, and flows
   in opposite directions both carry water, and don't cancel.
 - A bed's exposure is the worse of its dry and wet concentrations.

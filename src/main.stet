@@ -81,11 +81,16 @@ fn load(file: cli.FileOrDash) -> Estuary {
   problems.read_estuary(text)
 }
 
-// Without this, a file that's missing its beds would be reported as having nothing to worry about.
-fn load_with_beds(file: cli.FileOrDash) -> Estuary {
+// Without this, a file that's missing its beds or its sources would be reported as having nothing
+// to worry about.
+fn load_complete(file: cli.FileOrDash) -> Estuary {
   loaded = load(file)
   if loaded.layout.beds.is_empty() {
     fail problems.Refused { messages: ["the file has no bed line"] }
+  }
+
+  if loaded.layout.sources.is_empty() {
+    fail problems.Refused { messages: ["the file has no source line"] }
   }
 
   loaded
@@ -94,17 +99,17 @@ fn load_with_beds(file: cli.FileOrDash) -> Estuary {
 fn run(command: Command) -> Text {
   match command {
     :reaches(file) => report.reaches(load(file))
-    :beds(file) => report.beds(load_with_beds(file))
+    :beds(file) => report.beds(load_complete(file))
     :stations(file, options) => {
       policy = Policy { main_share: options.share, detection_limit: Amount(options.detection) }
-      report.stations(load_with_beds(file), policy, options.max)
+      report.stations(load_complete(file), policy, options.max)
     }
     :reductions(file, target) => {
-      loaded = load_with_beds(file)
+      loaded = load_complete(file)
       report.reductions(loaded, Amount(target.limit)) catch e { fail problems.refuse_limit(e) }
     }
     :measures(file, options) =>
-      report.measures(load_with_beds(file), Amount(options.limit), options.budget?.ceiling)
+      report.measures(load_complete(file), Amount(options.limit), options.budget?.ceiling)
   }
 }
 

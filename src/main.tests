@@ -180,7 +180,7 @@ test "the options decide what's main, what's seen and how much is visited" with 
       .contains("Farm (wet only), Drain (wet only)")
     expect stations_with_boat("--max 2 --detection 101").contains("11.76%  NOT COVERED: no station")
     expect stations_with_boat("--max 0").count("NOT COVERED: needs more stations") == 2
-    expect run_command("stations - --max 2", input: fork.replace("source ", "# "))
+    expect run_command("stations - --max 2", input: fork.replace(" load=", " load=0 # "))
       == printed("No source supplies 10.00% of the runoff at any bed, so no stations are chosen.")
   })
 }
