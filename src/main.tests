@@ -672,6 +672,41 @@ test "a limit that no cuts can meet is refused, naming each bed and weather" wit
   })
 }
 
+test "the level in a refusal can be given as the limit" with scenarios {
+  wildfowl = `source Wildfowl reach="Mill Creek" load=4e11/6e11 controllable=no`
+  input = "{heron.utf8_lossy()}{wildfowl}"
+  with_tool(() => {
+    expect run_command("reductions - --limit 120.74", input: input) == refused([
+      `no cuts can bring bed "Mill Bank" within the limit of 120.74 in wet weather: `
+        + "sources that aren't controllable bring 120.75 on their own",
+    ])
+
+    expect run_command("reductions - --limit 120.75", input: input).exit_code == 0
+  })
+}
+
+test "the level in a refusal is the least that's met, in the usual forms of number" with scenarios {
+  (level, shown) = each(
+    (10.0, "10.00"),
+    (10.000000009, "10.00"),
+    (10.000000011, "10.01"),
+    (10.001, "10.01"),
+    (0.001231, "1.24e-03"),
+    (0.000999001, "1.00e-03"),
+    (0.009991, "0.01"),
+    (0.0101, "0.02"),
+    (9_999_999.985, "9999999.98"),
+    (10_000_000.005, "1.00e+07"),
+    (10_000_001.0, "1.01e+07"),
+  )
+
+  input = cove.replace("8.64e11", "{8.64e9 * level} controllable=no")
+  with_tool(() => {
+    expect run_command("reductions - --limit 0", input: input).stderr
+      .ends_with(" bring {shown} on their own\n")
+  })
+}
+
 test "a limit that the geese alone just meet stops the outfall" with scenarios {
   with_tool(() => {
     expect run_command("reductions - --limit 10", input: geese).stdout.contains("""
