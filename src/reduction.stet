@@ -241,6 +241,15 @@ pub fn plan(beds: [BedExposure], sources: [Source], limit: Amount) -> Plans {
   claim if sources.all(source => source.is_controllable) { succeeds }
   claim if fails Unattainable(unmet) { names_stuck(unmet.obstacles, beds, may_cut, limit) }
 
+  // A limit that's as high as every level in the refusal can be met, and so isn't refused.
+  claim if fails Unattainable(unmet) {
+    every higher: Amount {
+      if unmet.obstacles.all(named => named.level.value <= higher.value) {
+        meets_limit(beds, excess.cut_each(may_cut, 100), higher)
+      }
+    }
+  }
+
   is_controllable = sources.map(source => source.is_controllable)
   obstacles = obstacles_at(beds, is_controllable, limit)
   if not obstacles.is_empty() {

@@ -429,6 +429,58 @@ test "wildlife is never cut, and a limit is refused for just the beds that it fo
   check_printed_cuts(drawn, limit, each(false, true))
 }
 
+// Each bed and weather that the printed refusal names, with its level, or none if the limit is met.
+fn refused_levels(drawn: Estuary, limit: F64) -> Map<Text, Text> {
+  var levels = Map<Text, Text>()
+  _ = reductions(drawn, Amount(limit)) catch unmet {
+    for message in problems.refuse_limit(unmet).messages {
+      words = message.words().list()
+      levels["{words[5]} {words[12]}"] = words[words.size - 4]
+    }
+
+    ""
+  }
+
+  levels
+}
+
+// The number before this one, among those that the reports can print.
+fn number_before(shown: Str) -> F64 {
+  if shown == "0.01" { return 0.00999 }
+  if shown == "1.00e+07" { return 9_999_999.99 }
+  (digits, power) = shown.cut('e')
+  some(written) = power else return F64.from_decimal(hundredths(digits) - 1, -2)
+  exponent = written.to_int() else panic("an exponent is whole")
+  if digits == "1.00" { return F64.from_decimal(999, exponent - 3) }
+  F64.from_decimal(hundredths(digits) - 1, exponent - 2)
+}
+
+test "each level in a refusal is the least that's met there, and the highest is met everywhere" (
+  seed: u32,
+  is_wild: [Bool; 6],
+) {
+  var rng = random.new(~seed), layout = copy with_wildlife(seed, is_wild).layout
+  scale = Amount([1e-320, 1e-300, 1e-5, 1e-3, 1.0, 1.0, 1e4, 1e5, 1e37][rng.below(9)])
+  for edit source in layout.sources {
+    source.load = by_weather(weather => source.load.during(weather).times(scale))
+  }
+
+  drawn = Estuary(layout)
+  levels = refused_levels(drawn, scale.value * F64(rng.below(3)))
+  for place, shown in levels {
+    expect shown == number(Amount(value_of(shown)))
+    expect not refused_levels(drawn, value_of(shown)).has(place)
+
+    // The very smallest floats are further apart than the printed numbers are.
+    lower = min(number_before(shown), value_of(shown).nextafter(0.0))
+    expect refused_levels(drawn, lower).has(place)
+  }
+
+  if levels.values().map(shown => value_of(shown)).max() is some(highest) {
+    expect refused_levels(drawn, highest).is_empty()
+  }
+}
+
 test "saying that every source is controllable changes no reduction" (seed: u32, limit: u8) {
   expect reductions(with_wildlife(seed, [false; 6]), Amount(F64(limit)))
     == reductions(problems.read_estuary(random_file(seed)), Amount(F64(limit)))
