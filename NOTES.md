@@ -33,6 +33,7 @@
     was cut short.
 17. A bed reads "even with every measure" only if all the measures, unrounded, would leave it above
     the limit.
+18. The highest level in a refusal, given as the limit, is never refused.
 
 ## Other rules that a user would notice
 - A line, and any comment on it, ends at LF, CR LF, CR or any other of Unicode's line endings.
@@ -72,6 +73,8 @@
 - A source that isn't controllable still counts in every level and in "(all the load)". Only
   `reductions` treats it differently, so a measure can still cut it.
 - If such sources put a bed exactly on the limit, it can still be met, by stopping the others.
+- A level in the refusal of a limit has two decimals from 0.01 up to 1e7, and otherwise three digits
+  and an exponent. So exactly 10 is 10.00, 10.001 is 10.01, and 0.001231 is 1.24e-03.
 - A cut from `reductions` is the same in both kinds of weather. Any cut reduces a source's load but
   not its water.
 - Cuts from `reductions` are in hundredths of a percent, and err on the safe side, so one above

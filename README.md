@@ -92,7 +92,8 @@ the load)", so that row can be below the equal cut.
 
 If such sources put a bed above the limit on their own, no cuts can meet it. `reductions` then
 prints none, and exits with 1. Its messages name each such bed and weather, and the level that those
-sources bring. To get cuts for the other beds, leave those beds out of the file.
+sources bring. That's rounded up, to the least number that the bed could meet as a limit, so the
+highest of them is never refused. To get cuts for the other beds, leave those beds out of the file.
 
 The other commands answer as they would without the field. A measure on such a source, like a fence
 against geese, still counts in `measures`.
@@ -163,7 +164,8 @@ Proved, for every input:
 - **Sources that nobody controls.** Neither set of cuts asks anything of one, and the equal cut is
   the same at all the others. A limit is refused just when no cuts in the controllable sources could
   meet it, and so never if every source is controllable. The refusal names each bed and weather that
-  would stay above, and no others. The level that it gives is only tested.
+  would stay above, and no others. A limit that's at least the highest of its levels is never
+  refused. That each level is the least such number, and is printed exactly, is only tested.
 - **Measures.** Those chosen are distinct, their cost is added up correctly, and it's never above
   the budget. Each combined cut is the exact one, rounded down once. A bed counts as within the
   limit just when, in each kind of weather, it already is or those cuts bring it within. Its result

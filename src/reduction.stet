@@ -109,7 +109,8 @@ fn excess_at(beds: [BedExposure], limit: Amount) -> Excess {
   over
 }
 
-// A bed that's kept above the limit by the `level` from sources that aren't controllable.
+// A bed that's kept above the limit by sources that aren't controllable. `level` is what they
+// bring, as the least number that a report can print and that the bed could meet as a limit.
 pub data Obstacle { bed: Text, weather: Weather, level: Amount }
 
 // No cuts can bring every bed within the limit.
@@ -150,6 +151,29 @@ spec fn names_stuck(
     }
 }
 
+fn can_meet(bed: BedExposure, weather: Weather, is_controllable: [Bool], limit: Amount) -> Bool {
+  proved require bed.contributions.during(weather).size == is_controllable.size
+  claim result == not is_stuck(bed, weather, is_controllable, limit)
+
+  is_within(bed.total.during(weather), limit)
+    or excess.is_attainable(burdens_of(bed.contributions.during(weather), limit), is_controllable)
+}
+
+// Starts from just below the level, and asks the very test that refuses a limit, since rounding the
+// level up could differ from that at the edge of the tolerance.
+fn least_limit(bed: BedExposure, weather: Weather, is_controllable: [Bool]) -> Amount {
+  proved require bed.contributions.during(weather).size == is_controllable.size
+  claim not is_stuck(bed, weather, is_controllable, result)
+
+  level = remaining(bed.contributions.during(weather), excess.cut_each(is_controllable, 100))
+  var rank = amount.rank_reaching(level.value * (1.0 - 2.0 * tolerance))
+  loop {
+    limit = amount.printable(rank)
+    if can_meet(bed, weather, is_controllable, limit) { return limit }
+    rank += 1
+  }
+}
+
 fn obstacle_at(
   bed: BedExposure,
   weather: Weather,
@@ -159,15 +183,10 @@ fn obstacle_at(
   proved require bed.contributions.during(weather).size == is_controllable.size
   claim (result is not none) == is_stuck(bed, weather, is_controllable, limit)
   claim if result is some(named) { named.bed == bed.name and named.weather == weather }
+  claim if result is some(named) { not is_stuck(bed, weather, is_controllable, named.level) }
 
-  if is_within(bed.total.during(weather), limit) { return none }
-  parts = bed.contributions.during(weather)
-  if excess.is_attainable(burdens_of(parts, limit), is_controllable) { return none }
-  Obstacle {
-    bed: bed.name,
-    weather,
-    level: remaining(parts, excess.cut_each(is_controllable, 100)),
-  }
+  if can_meet(bed, weather, is_controllable, limit) { return none }
+  Obstacle { bed: bed.name, weather, level: least_limit(bed, weather, is_controllable) }
 }
 
 fn obstacles_at(beds: [BedExposure], is_controllable: [Bool], limit: Amount) -> List<Obstacle> {
@@ -177,6 +196,7 @@ fn obstacles_at(beds: [BedExposure], is_controllable: [Bool], limit: Amount) -> 
   }
 
   claim names_stuck(result, beds, is_controllable, limit)
+  claim gives_levels(result, beds, is_controllable, limit)
 
   var found = List<Obstacle>()
   for bed in beds {
@@ -254,6 +274,14 @@ pub fn plan(beds: [BedExposure], sources: [Source], limit: Amount) -> Plans {
   obstacles = obstacles_at(beds, is_controllable, limit)
   if not obstacles.is_empty() {
     proof nothing_meets_limit(obstacles, beds, is_controllable, limit)
+    prove every higher: Amount {
+      if obstacles.all(named => named.level.value <= higher.value) {
+        meets_limit(beds, excess.cut_each(is_controllable, 100), higher)
+      }
+    } by {
+      highest_level_is_met(obstacles, beds, is_controllable, limit, higher)
+    }
+
     fail Unattainable { limit, obstacles }
   }
 

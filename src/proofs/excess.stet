@@ -64,3 +64,26 @@ pub proof fn complete_cuts_are_enough(row: [Burden], cuts: [Cut]) {
 
   if row.size > 0 { complete_cuts_are_enough(row[..row.size - 1], cuts) }
 }
+
+pub proof fn higher_limit_is_lighter(part: Amount, limit: Amount, higher: Amount) {
+  require limit.value <= higher.value
+  claim burden(part, higher) <= burden(part, limit)
+
+  if part.value > 0.0 and limit.value > 0.0 {
+    less = part.value / higher.value
+    more = part.value / limit.value
+    prove 0.0 <= less <= more
+    if more < 20_000.0 {
+      prove 0.0 <= less * F64(at_limit) <= more * F64(at_limit) <= F64(overwhelming)
+      prove (less * F64(at_limit)).ceil() <= (more * F64(at_limit)).ceil()
+    }
+  }
+}
+
+pub proof fn lighter_row_keeps_less(row: [Burden], lighter: [Burden], cuts: [Cut]) {
+  require lighter.size == row.size, every at, part in row { lighter[at] <= part }
+  claim kept(lighter, cuts) <= kept(row, cuts)
+
+  last = min(row.size, cuts.size) - 1
+  if last >= 0 { lighter_row_keeps_less(row[..last], lighter[..last], cuts) }
+}

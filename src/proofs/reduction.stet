@@ -85,3 +85,89 @@ proof fn nothing_meets_limit(
     excess.deeper_cuts_are_enough(burdens(bed.contributions.during(weather), limit), cuts, deepest)
   }
 }
+
+// Whether each bed and weather that's stuck has an obstacle at whose level it wouldn't be.
+spec fn gives_levels(
+  obstacles: [Obstacle],
+  beds: [BedExposure],
+  is_controllable: [Bool],
+  limit: Amount,
+) -> Bool {
+  every bed in beds {
+    every weather: Weather {
+      if is_stuck(bed, weather, is_controllable, limit) {
+        any named in obstacles { not is_stuck(bed, weather, is_controllable, named.level) }
+      }
+    }
+  }
+}
+
+proof fn higher_limit_is_met(
+  bed: BedExposure,
+  weather: Weather,
+  is_controllable: [Bool],
+  limit: Amount,
+  higher: Amount,
+) {
+  require limit.value <= higher.value, not is_stuck(bed, weather, is_controllable, limit)
+  claim not is_stuck(bed, weather, is_controllable, higher)
+
+  parts = bed.contributions.during(weather)
+  prove limit.value * 1.000000001 <= higher.value * 1.000000001
+  prove every part in parts { excess.burden(part, higher) <= excess.burden(part, limit) } by {
+    excess.higher_limit_is_lighter(part, limit, higher)
+  }
+
+  excess.lighter_row_keeps_less(
+    burdens(parts, limit),
+    burdens(parts, higher),
+    excess.cut_each(is_controllable, 100),
+  )
+}
+
+// A level is above the limit that was refused, so a bed that wasn't named stays within reach too.
+proof fn highest_level_is_met(
+  obstacles: [Obstacle],
+  beds: [BedExposure],
+  is_controllable: [Bool],
+  limit: Amount,
+  higher: Amount,
+) {
+  require obstacles.size > 0, names_stuck(obstacles, beds, is_controllable, limit)
+  require gives_levels(obstacles, beds, is_controllable, limit)
+  require every named in obstacles { named.level.value <= higher.value }
+  claim meets_limit(beds, excess.cut_each(is_controllable, 100), higher)
+
+  prove every bed in beds {
+    every weather: Weather {
+      every named in obstacles {
+        if not is_stuck(bed, weather, is_controllable, named.level) {
+          not is_stuck(bed, weather, is_controllable, higher)
+        }
+      }
+    }
+  } by {
+    higher_limit_is_met(bed, weather, is_controllable, named.level, higher)
+  }
+
+  prove every bed in beds {
+    every weather: Weather {
+      if higher.value <= limit.value and not is_stuck(bed, weather, is_controllable, higher) {
+        not is_stuck(bed, weather, is_controllable, limit)
+      }
+    }
+  } by {
+    higher_limit_is_met(bed, weather, is_controllable, higher, limit)
+  }
+
+  prove limit.value <= higher.value
+  prove every bed in beds {
+    every weather: Weather {
+      if not is_stuck(bed, weather, is_controllable, limit) {
+        not is_stuck(bed, weather, is_controllable, higher)
+      }
+    }
+  } by {
+    higher_limit_is_met(bed, weather, is_controllable, limit, higher)
+  }
+}
