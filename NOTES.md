@@ -1,10 +1,7 @@
 # Notes
 
 ## Open questions about the spec
-- **What should `reductions` do if sources that aren't controllable put a bed above the limit on
-  their own?** The ticket doesn't say, and any cuts that it printed would break rule 7 or rule 14.
-  So it prints none, exits with 1, and names each such bed and weather. It could give cuts for the
-  other beds, if rule 7 were relaxed. For now, staff get those by leaving that bed out of the file.
+None.
 
 ## Rules that must always hold
 1. A concentration is never negative, infinite or NaN.

@@ -94,6 +94,8 @@ If such sources put a bed above the limit on their own, no cuts can meet it. `re
 prints none, and exits with 1. Its messages name each such bed and weather, and the level that those
 sources bring. That's rounded up, to the least number that the bed could meet as a limit, so the
 highest of them is never refused. To get cuts for the other beds, leave those beds out of the file.
+Beware that leaving a bed out drops it in both kinds of weather, even if only one was named, so
+those cuts may leave it above the limit in the other too.
 
 The other commands answer as they would without the field. A measure on such a source, like a fence
 against geese, still counts in `measures`.
