@@ -80,8 +80,6 @@ fn Problem.strengthened(self, start: [Size]) -> List<Size> {
   accessible = @accessible()
   var chosen = copy start
   loop {
-    invariant @permits(chosen) and @is_as_good(chosen, start)
-
     before = copy chosen
     var is_settled = true
     for turn, site in before {

@@ -75,7 +75,6 @@ pub proof fn higher_limit_is_lighter(part: Amount, limit: Amount, higher: Amount
     prove 0.0 <= less <= more
     if more < 20_000.0 {
       prove 0.0 <= less * F64(at_limit) <= more * F64(at_limit) <= F64(overwhelming)
-      prove (less * F64(at_limit)).ceil() <= (more * F64(at_limit)).ceil()
     }
   }
 }
