@@ -65,6 +65,11 @@ for shape in tree grid; do
   awk '/^s[0-9]*0 / { wild++; if ($2 != "0.00%" || $3 != "0.00%") bad = 1 }
     /^b[0-9]/ { rows++; if ($4 > 14 || $5 > 14) bad = 1 } END { exit bad || !rows || !wild }' out
 
+  # A limit of 0 is refused, and the highest level in the refusal is met.
+  if "$PROGRAM" reductions wild --limit 0 2> err; then exit 1; fi
+  highest=$(awk '{ level = $(NF - 3); if (level + 0 > most + 0) most = level } END { print most }' err)
+  "$PROGRAM" reductions wild --limit "$highest" > out
+
   "$PROGRAM" measures estuary --limit 14 --budget 2000000 > out
   awk '/^m[0-9]/ { cost += $3; if (seen[$1]++) bad = 1 }
     /^b[0-9].* within/ { if ($3 > 14 || $5 > 14) bad = 1 }
