@@ -192,7 +192,8 @@ Only tested:
 - The targeted cuts against nearby rivals, in exact arithmetic.
 - That `controllable=yes` changes no answer, and that `controllable=no` changes only `reductions`.
 - The table of runoff from sources that aren't main, against the printed report of `beds`.
-- That a search for stations that's cut short does as well as taking the best one each time.
+- That a search for stations that's cut short does as well as taking the best one each time, and
+  keeps no station that could be dropped without losing cover.
 - That a search for measures that's cut short starts from a good choice, on one case whose best is
   known. Nothing bounds how far from the best it may be.
 - The levels that are printed for a bed after its cuts or measures.
