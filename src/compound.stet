@@ -3,9 +3,8 @@
 part proofs/compound
 
 import big { Integer }
-import ./excess { Cut, whole }
-import ./exposure { Percent }
 import ./layout { Measure }
+import ./percent { Cut, Percent, whole }
 import ./weather { Weather }
 
 // The source keeps exactly `numerator` over `denominator` of its load.

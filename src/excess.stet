@@ -3,11 +3,7 @@
 part proofs/excess
 
 import ./amount { Amount }
-import ./exposure { Percent }
-
-pub type Cut = Percent where 0 <= it <= 100
-
-pub const whole = 10_000  // A complete cut, in a Percent's units.
+import ./percent { Cut, Percent, whole }
 
 // A source's contribution, on a scale on which the limit is `at_limit`.
 pub type Burden = Int where 0 <= it <= overwhelming

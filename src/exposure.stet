@@ -1,11 +1,9 @@
 // How exposed each bed is, and to which sources.
 import ./amount { Amount, is_within, number }
 import ./estuary { Estuary }
+import ./percent { FinePercent, Percent }
 import ./solution { Contributions }
 import ./weather { ByWeather, by_weather }
-
-pub type Percent = Decimal(2)
-pub type FinePercent = Decimal(12)
 
 const largest_weight = 1 << 53  // Weights keep all of a float's precision.
 

@@ -2,9 +2,9 @@
 part proofs/funding
 
 import ./compound { is_subset }
-import ./excess { Cut }
 import ./exposure { BedExposure }
 import ./guess
+import ./percent { Cut }
 import ./scheme { Problem, Scheme, Score, cost_of }
 import ./unrounded
 import ./weather { ByWeather }

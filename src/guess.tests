@@ -1,8 +1,8 @@
 import ./amount { Amount }
-import ./excess { Cut }
 import ./exposure { BedExposure }
 import ./layout { Measure }
 import ./measure_model { Model }
+import ./percent { Cut }
 import ./scheme { Problem, Score }
 import ./weather { by_weather }
 

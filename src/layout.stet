@@ -1,6 +1,6 @@
 // An estuary as the staff describe it. A `reach` field is a position in the list of reaches.
 import ./amount { Amount }
-import ./excess { Cut }
+import ./percent { Cut }
 import ./weather { ByWeather }
 
 // In m³/s. It's an exact decimal, so that flows of 0.1 and 0.2 balance one of 0.3.

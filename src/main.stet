@@ -3,7 +3,7 @@ import cli
 import io
 import ./amount { Amount }
 import ./estuary { Estuary }
-import ./exposure { Percent }
+import ./percent { Percent }
 import ./problems
 import ./reader
 import ./report

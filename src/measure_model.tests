@@ -2,10 +2,10 @@
 import big { Integer, Nat }
 import random { Rng }
 import ./amount { Amount }
-import ./excess { Cut }
-import ./exposure { BedExposure, Percent }
+import ./exposure { BedExposure }
 import ./helpers { exactly }
 import ./layout { Measure }
+import ./percent { Cut, Percent }
 import ./scheme { Problem, Score }
 import ./weather { ByWeather, Weather, by_weather }
 

@@ -1,8 +1,7 @@
 // Reads an estuary file, whose format is in README.md. Its lines can be in any order.
 import ./amount { Amount }
-import ./excess { Cut }
-import ./exposure { Percent }
 import ./layout { Bed, Cost, Flow, Inflow, Layout, Link, Measure, Place, Reach, Source, Station }
+import ./percent { Cut, Percent }
 import ./statement { Mistake, Statement }
 import ./weather { ByWeather }
 

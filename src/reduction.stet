@@ -2,22 +2,12 @@
 part proofs/reduction
 
 import ./amount { Amount, is_within, tolerance, zero }
-import ./excess { Burden, Cut, Excess, is_enough, is_permitted, is_tight, whole }
-import ./exposure { BedExposure, Percent }
+import ./excess { Burden, Excess, is_enough, is_permitted, is_tight }
+import ./exposure { BedExposure }
 import ./layout { Source }
 import ./packing
+import ./percent { Cut, Percent, remaining, whole }
 import ./weather { Weather }
-
-fn after_cut(part: Amount, cut: Cut) -> Amount {
-  part.times(Amount(F64(whole - cut.units) / F64(whole)))
-}
-
-// The total of each source's part, once it has had its cut.
-pub fn remaining(parts: [Amount], cuts: [Cut]) -> Amount {
-  var total = zero
-  for source, part in parts { total.add(after_cut(part, cuts[source])) }
-  total
-}
 
 fn burdens_of(parts: [Amount], limit: Amount) -> List<Burden> {
   parts.map(part => excess.burden(part, limit))

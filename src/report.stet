@@ -3,10 +3,10 @@ import unicode { Align }
 import ./amount { Amount, number }
 import ./cover { Choice }
 import ./estuary { Estuary }
-import ./excess { Cut }
-import ./exposure { BedExposure, Percent }
+import ./exposure { BedExposure }
 import ./funding { Proposal, Verdict }
 import ./layout { Layout, Source }
+import ./percent { Cut, Percent, remaining }
 import ./reduction { Plans }
 import ./sampling { Coverage, CoveredBy, Policy, Remainder, Sighting, Survey }
 import ./scheme { Budget, Problem }
@@ -39,10 +39,10 @@ pub fn reaches(estuary: Estuary) -> Text {
   "Salinity, and runoff per 100 mL\n\n{number_table(rows)}"
 }
 
-fn percent(value: Percent) -> Text { "{value}%" }
+fn percent_text(value: Percent) -> Text { "{value}%" }
 
 fn share_text(shares: List<Percent>?, source: Size) -> Text {
-  if shares is some(all) { percent(all[source]) } else { "-" }
+  if shares is some(all) { percent_text(all[source]) } else { "-" }
 }
 
 // Lists the sources that reach a bed, largest first in the bed's worse weather.
@@ -105,7 +105,7 @@ fn covered_by_text(covered_by: CoveredBy, layout: Layout) -> Text {
 pub fn stations(estuary: Estuary, policy: Policy, max_stations: Size) -> Text {
   surveyed = sampling.survey(estuary, policy)
   if surveyed.main_sources.is_empty() {
-    return "No source supplies {percent(policy.main_share)} of the runoff at any bed, "
+    return "No source supplies {percent_text(policy.main_share)} of the runoff at any bed, "
       + "so no stations are chosen.\n"
   }
 
@@ -116,7 +116,7 @@ pub fn stations(estuary: Estuary, policy: Policy, max_stations: Size) -> Text {
 fn remainders_table(remainders: [Remainder]) -> Text {
   var rows: List<List<Text>> = [["Bed", "Weather", "From sources that aren't main"]]
   for remainder in remainders {
-    rows.push([remainder.bed, remainder.weather.name, percent(remainder.share)])
+    rows.push([remainder.bed, remainder.weather.name, percent_text(remainder.share)])
   }
 
   unicode.format_table(rows, [:left, :left, :right])
@@ -140,7 +140,7 @@ fn choice_text(choice: Choice, surveyed: Survey, layout: Layout, max_stations: S
   for main in surveyed.main_sources {
     source_rows.push([
       layout.sources[main.source].name,
-      percent(main.overall_share),
+      percent_text(main.overall_share),
       covered_by_text(surveyed.covered_by(main.source, choice.sites, layout.stations), layout),
     ])
   }
@@ -151,14 +151,14 @@ fn choice_text(choice: Choice, surveyed: Survey, layout: Layout, max_stations: S
 }
 
 fn removed_text(loads: [Amount], cuts: [Cut]) -> Text {
-  kept = reduction.remaining(loads, cuts).over(amount.total(loads))
+  kept = remaining(loads, cuts).over(amount.total(loads))
   "{(100.0 * (1.0 - kept.value)).to_fixed(2)}%"
 }
 
 fn cuts_table(sources: [Source], plans: Plans) -> Text {
   var rows: List<List<Text>> = [["Source", "Equal cut", "Targeted cut"]]
   for at, source in sources {
-    rows.push([source.name, percent(plans.equal[at]), percent(plans.targeted[at])])
+    rows.push([source.name, percent_text(plans.equal[at]), percent_text(plans.targeted[at])])
   }
 
   loads = reduction.loads_of(sources)
@@ -179,8 +179,8 @@ fn outcome_table(ranked: [BedExposure], plans: Plans) -> Text {
         bed.name,
         weather.name,
         number(bed.total.during(weather)),
-        number(reduction.remaining(parts, plans.equal)),
-        number(reduction.remaining(parts, plans.targeted)),
+        number(remaining(parts, plans.equal)),
+        number(remaining(parts, plans.targeted)),
       ])
     }
   }
@@ -232,7 +232,11 @@ fn combined_cuts_table(proposal: Proposal, layout: Layout) -> Text {
   var rows: List<List<Text>> = [["Source", "Dry cut", "Wet cut"]]
   for at, source in layout.sources {
     if has_measure[at] {
-      rows.push([source.name, percent(proposal.cuts.dry[at]), percent(proposal.cuts.wet[at])])
+      rows.push([
+        source.name,
+        percent_text(proposal.cuts.dry[at]),
+        percent_text(proposal.cuts.wet[at]),
+      ])
     }
   }
 
@@ -253,9 +257,9 @@ fn verdicts_table(proposal: Proposal, ranked: [BedExposure]) -> Text {
     rows.push([
       bed.name,
       number(bed.total.dry),
-      number(reduction.remaining(bed.contributions.dry, proposal.cuts.dry)),
+      number(remaining(bed.contributions.dry, proposal.cuts.dry)),
       number(bed.total.wet),
-      number(reduction.remaining(bed.contributions.wet, proposal.cuts.wet)),
+      number(remaining(bed.contributions.wet, proposal.cuts.wet)),
       verdict_text(proposal.verdicts[at]),
     ])
   }

@@ -2,8 +2,9 @@
 import ./amount { Amount }
 import ./cover { Site }
 import ./estuary { Estuary }
-import ./exposure { BedExposure, FinePercent, Percent }
+import ./exposure { BedExposure }
 import ./layout { Station }
+import ./percent { FinePercent, Percent }
 import ./solution { Contributions }
 import ./weather { ByWeather, Weather, by_weather }
 

@@ -4,9 +4,10 @@ part proofs/scheme
 
 import ./amount { Amount }
 import ./compound { is_subset }
-import ./excess { Burden, Cut, Ledger, is_enough }
-import ./exposure { BedExposure, Percent }
+import ./excess { Burden, Ledger, is_enough }
+import ./exposure { BedExposure }
 import ./layout { Measure }
+import ./percent { Cut, Percent }
 import ./reduction
 import ./weather { ByWeather, Weather, by_weather }
 

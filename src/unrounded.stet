@@ -1,7 +1,7 @@
 // What all the measures would do together, if their combined cuts weren't rounded. It only explains
 // why a bed stays above the limit, since the cuts as printed decide everything else.
 import ./amount { Amount, tolerance }
-import ./excess { whole }
+import ./percent { whole }
 import ./scheme { Problem }
 import ./weather { Weather, by_weather }
 
