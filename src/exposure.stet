@@ -1,6 +1,7 @@
 // How exposed each bed is, and to which sources.
-import ./amount { Amount, is_within, number }
+import ./amount { Amount, is_within }
 import ./estuary { Estuary }
+import ./notation { number }
 import ./percent { FinePercent, Percent }
 import ./solution { Contributions }
 import ./weather { ByWeather, by_weather }

@@ -1,7 +1,8 @@
 // The messages for a file that's refused.
-import ./amount { Amount, number }
+import ./amount { Amount }
 import ./estuary { Estuary, Imbalance, Isolation, Refusal }
 import ./layout { Flow }
+import ./notation { number }
 import ./reader { Missing }
 import ./reduction { Obstacle, Unattainable }
 import ./statement { Mistake }

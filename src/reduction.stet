@@ -5,6 +5,7 @@ import ./amount { Amount, is_within, tolerance, zero }
 import ./excess { Burden, Excess, is_enough, is_permitted, is_tight }
 import ./exposure { BedExposure }
 import ./layout { Source }
+import ./notation
 import ./packing
 import ./percent { Cut, Percent, remaining, whole }
 import ./weather { Weather }
@@ -156,11 +157,11 @@ fn least_limit(bed: BedExposure, weather: Weather, is_controllable: [Bool]) -> A
   claim not is_stuck(bed, weather, is_controllable, result)
 
   level = remaining(bed.contributions.during(weather), excess.cut_each(is_controllable, 100))
-  var rank = amount.rank_reaching(level.value * (1.0 - 2.0 * tolerance))
+  var index = notation.index_reaching(level.value * (1.0 - 2.0 * tolerance))
   loop {
-    limit = amount.printable(rank)
+    limit = notation.printable(index)
     if can_meet(bed, weather, is_controllable, limit) { return limit }
-    rank += 1
+    index += 1
   }
 }
 

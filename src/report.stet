@@ -1,11 +1,12 @@
 // The text that each command prints.
 import unicode { Align }
-import ./amount { Amount, number }
+import ./amount { Amount }
 import ./cover { Choice }
 import ./estuary { Estuary }
 import ./exposure { BedExposure }
 import ./funding { Proposal, Verdict }
 import ./layout { Layout, Source }
+import ./notation { number }
 import ./percent { Cut, Percent, remaining }
 import ./reduction { Plans }
 import ./sampling { Coverage, CoveredBy, Policy, Remainder, Sighting, Survey }
