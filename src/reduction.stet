@@ -2,21 +2,14 @@
 part proofs/reduction
 
 import ./amount { Amount, is_within, tolerance, zero }
-import ./excess { Burden, Excess, is_enough, is_permitted, is_tight }
+import ./burden { burdens, burdens_of, is_enough, is_tight }
+import ./excess { Excess, is_permitted }
 import ./exposure { BedExposure }
 import ./layout { Source }
 import ./notation
 import ./packing
 import ./percent { Cut, Percent, remaining, whole }
 import ./weather { Weather }
-
-fn burdens_of(parts: [Amount], limit: Amount) -> List<Burden> {
-  parts.map(part => excess.burden(part, limit))
-}
-
-pub spec fn burdens(parts: [Amount], limit: Amount) -> [Burden] {
-  parts.map(part => excess.burden(part, limit))
-}
 
 // Whether these are the contributions at some bed, in weather in which it's above the limit.
 spec fn is_above(parts: [Amount], beds: [BedExposure], limit: Amount) -> Bool {

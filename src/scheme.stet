@@ -3,12 +3,12 @@
 part proofs/scheme
 
 import ./amount { Amount }
+import ./burden { Burden, burdens, burdens_of, is_enough }
 import ./compound { is_subset }
-import ./excess { Burden, Ledger, is_enough }
+import ./excess { Ledger }
 import ./exposure { BedExposure }
 import ./layout { Measure }
 import ./percent { Cut, Percent }
-import ./reduction
 import ./weather { ByWeather, Weather, by_weather }
 
 pub type Budget = Int where it >= 0
@@ -47,7 +47,7 @@ pub spec fn Problem.cuts_of(self, chosen: [Bool], weather: Weather) -> [Cut] {
 spec fn meets_limit(bed: BedExposure, weather: Weather, cuts: [Cut], limit: Amount) -> Bool {
   opaque
   amount.is_within(bed.total.during(weather), limit)
-    or is_enough(cuts, reduction.burdens(bed.contributions.during(weather), limit))
+    or is_enough(cuts, burdens(bed.contributions.during(weather), limit))
 }
 
 pub spec fn Problem.keeps_within(self, chosen: [Bool], bed: BedExposure) -> Bool {
@@ -105,15 +105,13 @@ fn burdens_above(bed: BedExposure, weather: Weather, limit: Amount) -> List<Burd
   claim stands_for(result, bed, weather, limit)
 
   parts = bed.contributions.during(weather)
-  if not amount.is_within(bed.total.during(weather), limit) {
-    return parts.map(part => excess.burden(part, limit))
-  }
+  if not amount.is_within(bed.total.during(weather), limit) { return burdens_of(parts, limit) }
 
   row = List<Burden>.filled(parts.size, 0)
   prove every cuts: List<Cut> {
     if cuts.size == row.size { is_enough(cuts, row) }
   } by {
-    excess.any_cuts_are_enough(row, cuts)
+    burden.any_cuts_are_enough(row, cuts)
   }
 
   row

@@ -72,7 +72,7 @@ proof fn nothing_meets_limit(
       is_enough(deepest, burdens(bed.contributions.during(weather), limit))
     }
   } by {
-    excess.complete_cuts_are_enough(burdens(bed.contributions.during(weather), limit), deepest)
+    burden.complete_cuts_are_enough(burdens(bed.contributions.during(weather), limit), deepest)
   }
 
   prove every cuts: List<Cut> {
@@ -82,7 +82,7 @@ proof fn nothing_meets_limit(
       }
     }
   } by {
-    excess.deeper_cuts_are_enough(burdens(bed.contributions.during(weather), limit), cuts, deepest)
+    burden.deeper_cuts_are_enough(burdens(bed.contributions.during(weather), limit), cuts, deepest)
   }
 }
 
@@ -114,11 +114,11 @@ proof fn higher_limit_is_met(
 
   parts = bed.contributions.during(weather)
   prove limit.value * 1.000000001 <= higher.value * 1.000000001
-  prove every part in parts { excess.burden(part, higher) <= excess.burden(part, limit) } by {
-    excess.higher_limit_is_lighter(part, limit, higher)
+  prove every part in parts { burden.burden(part, higher) <= burden.burden(part, limit) } by {
+    burden.higher_limit_is_lighter(part, limit, higher)
   }
 
-  excess.lighter_row_keeps_less(
+  burden.lighter_row_keeps_less(
     burdens(parts, limit),
     burdens(parts, higher),
     excess.cut_each(is_controllable, 100),

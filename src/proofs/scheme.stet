@@ -68,8 +68,8 @@ proof fn more_meets_limit(
     compound.more_removes_more(problem.measures, fewer, more, source, weather)
   }
 
-  row = reduction.burdens(bed.contributions.during(weather), problem.limit)
-  excess.deeper_cuts_are_enough(row, cuts, deeper)
+  row = burdens(bed.contributions.during(weather), problem.limit)
+  burden.deeper_cuts_are_enough(row, cuts, deeper)
 }
 
 pub proof fn more_loses_no_bed(problem: Problem, fewer: [Bool], more: [Bool]) {
