@@ -6,6 +6,7 @@ import ./burden { burdens, burdens_of, is_enough, is_tight }
 import ./excess { Excess, is_permitted }
 import ./exposure { BedExposure }
 import ./layout { Source }
+import ./ledger { Ledger }
 import ./notation
 import ./packing
 import ./percent { Cut, Percent, remaining, whole }
@@ -202,6 +203,36 @@ fn packing_row(parts: [Amount], is_controllable: [Bool], limit: Amount) -> List<
   only_controllable(parts, is_controllable).map(part => part.value / free)
 }
 
+// The linear program's fractions only set goals. Easing toward them from a complete cut can't pass
+// the limit.
+fn targeted_cuts(
+  over: Excess,
+  fractions: [F64],
+  equal: [Cut],
+  loads: [Amount],
+  is_controllable: [Bool],
+) -> List<Cut> {
+  proved require over.is_removed_by(excess.cut_each(is_controllable, 100))
+  proved require over.is_removed_by(equal) and is_permitted(equal, is_controllable)
+  proved require loads.size == is_controllable.size
+  claim over.is_removed_by(result) and is_permitted(result, is_controllable)
+  claim every source, cut in result {
+    cut == 0 or any row in over.rows { is_tight(source, result, row) }
+  }
+
+  largest_first = List.filled_by(loads.size, at => Size(at)).sorted_by(at => -loads[at].value)
+  var ledger = Ledger(over.rows, excess.cut_each(is_controllable, 100))
+  ledger.ease(fractions.map(cut_keeping), largest_first)
+
+  // Rounding up can leave the targeted cuts behind the equal ones. Either way it leaves some room.
+  if remaining(loads, ledger.cuts).value < remaining(loads, equal).value {
+    ledger = Ledger(over.rows, equal)
+  }
+
+  ledger.ease(List<Cut>.filled(loads.size, 0), largest_first)
+  ledger.cuts
+}
+
 pub fn plan(beds: [BedExposure], sources: [Source], limit: Amount) -> Plans {
   proved require every bed in beds {
     bed.contributions.dry.size == sources.size and bed.contributions.wet.size == sources.size
@@ -275,16 +306,7 @@ pub fn plan(beds: [BedExposure], sources: [Source], limit: Amount) -> Plans {
   equal = over.equal_cuts(is_controllable)
   rows = rows_above(beds, limit).map(parts => packing_row(parts, is_controllable, limit))
   best = packing.solve(rows, limit.value, values_of(loads))
-
-  // The linear program only sets goals. Easing toward them from a complete cut can't pass the
-  // limit.
-  largest_first = List.filled_by(loads.size, at => Size(at)).sorted_by(at => -loads[at].value)
-  var targeted = excess.cut_each(is_controllable, 100)
-  over.ease(edit targeted, best.fractions.map(cut_keeping), largest_first)
-
-  // Rounding up can leave the targeted cuts behind the equal ones. Either way it leaves some room.
-  if remaining(loads, targeted).value < remaining(loads, equal).value { targeted = equal }
-  over.ease(edit targeted, List<Cut>.filled(loads.size, 0), largest_first)
+  targeted = targeted_cuts(over, best.fractions, equal, loads, is_controllable)
 
   // What's proved of `over` holds of the beds that it was made from.
   prove every cuts: List<Cut> { meets_limit(beds, cuts, limit) == over.is_removed_by(cuts) } by {

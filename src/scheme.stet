@@ -5,9 +5,9 @@ part proofs/scheme
 import ./amount { Amount }
 import ./burden { Burden, burdens, burdens_of, is_enough }
 import ./compound { is_subset }
-import ./excess { Ledger }
 import ./exposure { BedExposure }
 import ./layout { Measure }
+import ./ledger { Ledger }
 import ./percent { Cut, Percent }
 import ./weather { ByWeather, Weather, by_weather }
 
@@ -122,7 +122,7 @@ fn Problem.ledger(self, weather: Weather) -> Ledger {
   claim @has_rows(result.rows, weather)
   claim result.cuts.size == @source_count and every cut in result.cuts { cut == 0 }
 
-  Ledger(@beds.map(bed => burdens_above(bed, weather, @limit)), @source_count)
+  Ledger(@beds.map(bed => burdens_above(bed, weather, @limit)), List<Cut>.filled(@source_count, 0))
 }
 
 // Starts with no measures.
