@@ -76,3 +76,10 @@ pub fn total_kept(row: [Burden], cuts: [Cut]) -> i128 {
 
   total
 }
+
+pub fn is_met_by(row: [Burden], cuts: [Cut]) -> Bool {
+  proved require row.size == cuts.size
+  claim result == is_enough(cuts, row)
+
+  total_kept(row, cuts) <= allowance
+}

@@ -1,8 +1,20 @@
 // The runoff at the beds that are above a limit, and the cuts that bring it within.
 part proofs/excess
 
-import ./burden { Burden, allowance, is_enough, kept, total_kept }
+import ./amount { Amount, is_within }
+import ./burden { Burden, allowance, burdens, is_enough, kept, total_kept }
+import ./exposure { BedExposure }
 import ./percent { Cut, Percent, whole }
+import ./weather { Weather }
+
+pub spec fn meets_limit(beds: [BedExposure], cuts: [Cut], limit: Amount) -> Bool {
+  every bed in beds {
+    every weather: Weather {
+      is_within(bed.total.during(weather), limit)
+        or is_enough(cuts, burdens(bed.contributions.during(weather), limit))
+    }
+  }
+}
 
 // Whether the cuts fall only on sources that are controllable.
 pub spec fn is_permitted(cuts: [Cut], is_controllable: [Bool]) -> Bool {
@@ -49,14 +61,6 @@ fn total_cuttable(row: [Burden], is_controllable: [Bool]) -> i128 {
 // What the sources that aren't controllable leave of the allowance. It's negative if they pass it.
 fn room_left(row: [Burden], is_controllable: [Bool]) -> i128 {
   allowance - total_kept(row, cut_each(is_controllable, 100))
-}
-
-// Whether any cuts in the controllable sources would be enough.
-pub fn is_attainable(row: [Burden], is_controllable: [Bool]) -> Bool {
-  proved require row.size == is_controllable.size
-  claim result == is_enough(cut_each(is_controllable, 100), row)
-
-  room_left(row, is_controllable) >= 0
 }
 
 // The fraction of the limit that the controllable sources may fill. It's exactly 1 if the others

@@ -128,6 +128,11 @@ pub fn BedExposure.new(name: Str, take contributions: Contributions) -> BedExpos
   BedExposure { name, contributions, total }
 }
 
+// Whether it has a contribution from each of that many sources, in both kinds of weather.
+pub spec fn BedExposure.has_sources(self, count: Int) -> Bool {
+  @contributions.dry.size == count and @contributions.wet.size == count
+}
+
 // A bed is as exposed as it is in its worse weather.
 pub fn BedExposure.exposure(self) -> F64 {
   claim result >= @total.dry.value and result >= @total.wet.value

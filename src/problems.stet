@@ -3,8 +3,8 @@ import ./amount { Amount }
 import ./estuary { Estuary, Imbalance, Isolation, Refusal }
 import ./layout { Flow }
 import ./notation { number }
+import ./obstacles { Obstacle, Unattainable }
 import ./reader { Missing }
-import ./reduction { Obstacle, Unattainable }
 import ./statement { Mistake }
 
 pub data Refused { messages: List<Text> }

@@ -2,12 +2,12 @@
 part proofs/reduction
 
 import ./amount { Amount, is_within, tolerance, zero }
-import ./burden { burdens, burdens_of, is_enough, is_tight }
-import ./excess { Excess, is_permitted }
+import ./burden { burdens, burdens_of, is_tight }
+import ./excess { Excess, is_permitted, meets_limit }
 import ./exposure { BedExposure }
 import ./layout { Source }
 import ./ledger { Ledger }
-import ./notation
+import ./obstacles { Shutdown, Unattainable }
 import ./packing
 import ./percent { Cut, Percent, remaining, whole }
 import ./weather { Weather }
@@ -64,15 +64,6 @@ pub data Plans {
   is_least: Bool,       // False if the targeted cuts couldn't be shown to be the least.
 }
 
-spec fn meets_limit(beds: [BedExposure], cuts: [Cut], limit: Amount) -> Bool {
-  every bed in beds {
-    every weather: Weather {
-      is_within(bed.total.during(weather), limit)
-        or is_enough(cuts, burdens(bed.contributions.during(weather), limit))
-    }
-  }
-}
-
 // Whether the source reaches a bed that would be above the limit if its cut were any smaller.
 spec fn is_needed(source: Int, beds: [BedExposure], cuts: [Cut], limit: Amount) -> Bool {
   any bed in beds {
@@ -92,104 +83,6 @@ fn excess_at(beds: [BedExposure], limit: Amount) -> Excess {
   over = Excess { rows: rows.map(row => burdens_of(row, limit)) }
   prove every at, row in rows { over.rows[at] == burdens(row, limit) }
   over
-}
-
-// A bed that's kept above the limit by sources that aren't controllable. `level` is what they
-// bring, as the least number that a report can print and that the bed could meet as a limit.
-pub data Obstacle { bed: Text, weather: Weather, level: Amount }
-
-// No cuts can bring every bed within the limit.
-pub data Unattainable { limit: Amount, obstacles: List<Obstacle> }
-
-// Whether the bed stays above the limit even if every controllable source is stopped.
-spec fn is_stuck(
-  bed: BedExposure,
-  weather: Weather,
-  is_controllable: [Bool],
-  limit: Amount,
-) -> Bool {
-  not is_within(bed.total.during(weather), limit)
-    and not is_enough(
-      excess.cut_each(is_controllable, 100),
-      burdens(bed.contributions.during(weather), limit),
-    )
-}
-
-// Whether the obstacles name every bed and weather that's stuck, and no other.
-spec fn names_stuck(
-  obstacles: [Obstacle],
-  beds: [BedExposure],
-  is_controllable: [Bool],
-  limit: Amount,
-) -> Bool {
-  (every named in obstacles {
-    any bed in beds {
-      bed.name == named.bed and is_stuck(bed, named.weather, is_controllable, limit)
-    }
-  })
-    and every bed in beds {
-      every weather: Weather {
-        if is_stuck(bed, weather, is_controllable, limit) {
-          any named in obstacles { named.bed == bed.name and named.weather == weather }
-        }
-      }
-    }
-}
-
-fn can_meet(bed: BedExposure, weather: Weather, is_controllable: [Bool], limit: Amount) -> Bool {
-  proved require bed.contributions.during(weather).size == is_controllable.size
-  claim result == not is_stuck(bed, weather, is_controllable, limit)
-
-  is_within(bed.total.during(weather), limit)
-    or excess.is_attainable(burdens_of(bed.contributions.during(weather), limit), is_controllable)
-}
-
-// Starts from just below the level, and asks the very test that refuses a limit, since rounding the
-// level up could differ from that at the edge of the tolerance.
-fn least_limit(bed: BedExposure, weather: Weather, is_controllable: [Bool]) -> Amount {
-  proved require bed.contributions.during(weather).size == is_controllable.size
-  claim not is_stuck(bed, weather, is_controllable, result)
-
-  level = remaining(bed.contributions.during(weather), excess.cut_each(is_controllable, 100))
-  var index = notation.index_reaching(level.value * (1.0 - 2.0 * tolerance))
-  loop {
-    limit = notation.printable(index)
-    if can_meet(bed, weather, is_controllable, limit) { return limit }
-    index += 1
-  }
-}
-
-fn obstacle_at(
-  bed: BedExposure,
-  weather: Weather,
-  is_controllable: [Bool],
-  limit: Amount,
-) -> Obstacle? {
-  proved require bed.contributions.during(weather).size == is_controllable.size
-  claim (result is not none) == is_stuck(bed, weather, is_controllable, limit)
-  claim if result is some(named) { named.bed == bed.name and named.weather == weather }
-  claim if result is some(named) { not is_stuck(bed, weather, is_controllable, named.level) }
-
-  if can_meet(bed, weather, is_controllable, limit) { return none }
-  Obstacle { bed: bed.name, weather, level: least_limit(bed, weather, is_controllable) }
-}
-
-fn obstacles_at(beds: [BedExposure], is_controllable: [Bool], limit: Amount) -> List<Obstacle> {
-  proved require every bed in beds {
-    bed.contributions.dry.size == is_controllable.size
-      and bed.contributions.wet.size == is_controllable.size
-  }
-
-  claim names_stuck(result, beds, is_controllable, limit)
-  claim gives_levels(result, beds, is_controllable, limit)
-
-  var found = List<Obstacle>()
-  for bed in beds {
-    if obstacle_at(bed, :dry, is_controllable, limit) is some(dry) { found.push(dry) }
-    if obstacle_at(bed, :wet, is_controllable, limit) is some(wet) { found.push(wet) }
-  }
-
-  found
 }
 
 fn only_controllable(amounts: [Amount], is_controllable: [Bool]) -> List<Amount> {
@@ -234,9 +127,7 @@ fn targeted_cuts(
 }
 
 pub fn plan(beds: [BedExposure], sources: [Source], limit: Amount) -> Plans {
-  proved require every bed in beds {
-    bed.contributions.dry.size == sources.size and bed.contributions.wet.size == sources.size
-  }
+  proved require every bed in beds { bed.has_sources(sources.size) }
 
   spec may_cut = sources.map(source => source.is_controllable)
   claim if succeeds {
@@ -274,7 +165,7 @@ pub fn plan(beds: [BedExposure], sources: [Source], limit: Amount) -> Plans {
   }
 
   claim if sources.all(source => source.is_controllable) { succeeds }
-  claim if fails Unattainable(unmet) { names_stuck(unmet.obstacles, beds, may_cut, limit) }
+  claim if fails Unattainable(unmet) { Shutdown(may_cut).names_stuck(unmet.obstacles, beds, limit) }
 
   // A limit that's as high as every level in the refusal can be met, and so isn't refused.
   claim if fails Unattainable(unmet) {
@@ -286,19 +177,7 @@ pub fn plan(beds: [BedExposure], sources: [Source], limit: Amount) -> Plans {
   }
 
   is_controllable = sources.map(source => source.is_controllable)
-  obstacles = obstacles_at(beds, is_controllable, limit)
-  if not obstacles.is_empty() {
-    proof nothing_meets_limit(obstacles, beds, is_controllable, limit)
-    prove every higher: Amount {
-      if obstacles.all(named => named.level.value <= higher.value) {
-        meets_limit(beds, excess.cut_each(is_controllable, 100), higher)
-      }
-    } by {
-      highest_level_is_met(obstacles, beds, is_controllable, limit, higher)
-    }
-
-    fail Unattainable { limit, obstacles }
-  }
+  obstacles.check_limit(beds, is_controllable, limit)
 
   // The load that can't be cut is the same in every plan, so it's left out when they're compared.
   loads = only_controllable(loads_of(sources), is_controllable)

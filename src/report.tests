@@ -4,6 +4,7 @@ import random
 import ./helpers { level_file, random_file }
 import ./layout { Flow, Link, Place, Station }
 import ./measure_model { cut_of }
+import ./obstacles { Unattainable }
 import ./problems
 import ./reader
 import ./weather { ByWeather }
@@ -613,7 +614,7 @@ test "no report overflows on the most extreme numbers that a file can hold" (see
 
   drawn = Estuary(layout)
   for edit source in layout.sources { source.is_controllable = rng.below(3) > 0 }
-  with_wild = reductions(Estuary(layout), extreme(edit rng)) catch reduction.Unattainable(unmet) {
+  with_wild = reductions(Estuary(layout), extreme(edit rng)) catch Unattainable(unmet) {
     problems.refuse_limit(unmet).messages.join("\n")
   }
 

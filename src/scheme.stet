@@ -22,9 +22,7 @@ pub data Problem {
 }
 
 pub spec fn Problem.is_valid(self) -> Bool {
-  every bed in @beds {
-    bed.contributions.dry.size == @source_count and bed.contributions.wet.size == @source_count
-  }
+  every bed in @beds { bed.has_sources(@source_count) }
 }
 
 pub spec fn Problem.nothing(self) -> [Bool] { @measures.map(_ => false) }
