@@ -69,8 +69,11 @@ pub fn free_fraction(row: [Burden], is_controllable: [Bool]) -> F64 {
   F64(room_left(row, is_controllable) + 1) / F64(allowance + 1)
 }
 
-// A row has each source's burden at one bed, in weather in which that bed is above the limit.
-pub data Excess { rows: List<List<Burden>> }
+// Each bed has an entry in both lists for each kind of weather in which it's above the limit.
+pub data Excess {
+  parts: List<[Amount]>,     // Each source's contribution there.
+  rows: List<List<Burden>>,  // The same, as burdens.
+}
 
 pub spec fn Excess.is_removed_by(self, cuts: [Cut]) -> Bool {
   every row in @rows { is_enough(cuts, row) }

@@ -8,9 +8,15 @@ import ./exposure { BedExposure }
 import ./layout { Source }
 import ./ledger { Ledger }
 import ./obstacles { Shutdown, Unattainable }
-import ./packing
+import ./packing { Packing }
 import ./percent { Cut, Percent, remaining, whole }
 import ./weather { Weather }
+
+pub data Plans {
+  equal: List<Cut>,     // The least cut that's enough if every controllable source makes it.
+  targeted: List<Cut>,  // The cuts that remove the least load.
+  is_least: Bool,       // False if the targeted cuts couldn't be shown to be the least.
+}
 
 // Whether these are the contributions at some bed, in weather in which it's above the limit.
 spec fn is_above(parts: [Amount], beds: [BedExposure], limit: Amount) -> Bool {
@@ -20,7 +26,7 @@ spec fn is_above(parts: [Amount], beds: [BedExposure], limit: Amount) -> Bool {
   }
 }
 
-fn rows_above(beds: [BedExposure], limit: Amount) -> List<List<Amount>> {
+fn rows_above(beds: [BedExposure], limit: Amount) -> List<[Amount]> {
   claim every row in result { is_above(row, beds, limit) }
   claim every bed in beds {
     every weather: Weather {
@@ -29,7 +35,7 @@ fn rows_above(beds: [BedExposure], limit: Amount) -> List<List<Amount>> {
     }
   }
 
-  var rows = List<List<Amount>>()
+  var rows = List<[Amount]>()
   for bed in beds {
     if not is_within(bed.total.dry, limit) { rows.push(bed.contributions.dry) }
     if not is_within(bed.total.wet, limit) { rows.push(bed.contributions.wet) }
@@ -38,62 +44,47 @@ fn rows_above(beds: [BedExposure], limit: Amount) -> List<List<Amount>> {
   rows
 }
 
-// Rounds the cut up, unless it's only above a hundredth of a percent by a rounding error. What that
-// lets through has to be within the tolerance, or one source would take the room of the others.
-fn cut_keeping(fraction: F64) -> Cut {
-  kept = (fraction * F64(whole) * (1.0 + tolerance / 2.0)).to_int(0, whole)
-    else panic("a fraction is from 0 to 1")
-  Percent.units(whole - kept)
-}
-
-// Dry and wet loads count alike when plans are compared.
-pub fn loads_of(sources: [Source]) -> List<Amount> {
-  sources.map(source => source.load.dry.plus(source.load.wet))
-}
-
-// Whether the cuts keep as much load as the fractions do, less a hundredth of a percent of it all.
-fn keeps_as_much(cuts: [Cut], fractions: [F64], loads: [Amount]) -> Bool {
-  var least = 0.0
-  for source, load in loads { least += load.value * (fractions[source] - 1.0 / F64(whole)) }
-  remaining(loads, cuts).value >= least
-}
-
-pub data Plans {
-  equal: List<Cut>,     // The least cut that's enough if every controllable source makes it.
-  targeted: List<Cut>,  // The cuts that remove the least load.
-  is_least: Bool,       // False if the targeted cuts couldn't be shown to be the least.
-}
-
-// Whether the source reaches a bed that would be above the limit if its cut were any smaller.
-spec fn is_needed(source: Int, beds: [BedExposure], cuts: [Cut], limit: Amount) -> Bool {
-  any bed in beds {
-    any weather: Weather {
-      parts = bed.contributions.during(weather)
-      not is_within(bed.total.during(weather), limit)
-        and (parts.get(source) else zero).value > 0.0
-        and is_tight(source, cuts, burdens(parts, limit))
-    }
-  }
-}
-
 fn excess_at(beds: [BedExposure], limit: Amount) -> Excess {
   claim describes(result, beds, limit)
 
-  rows = rows_above(beds, limit)
-  over = Excess { rows: rows.map(row => burdens_of(row, limit)) }
-  prove every at, row in rows { over.rows[at] == burdens(row, limit) }
-  over
+  parts = rows_above(beds, limit)
+  rows = parts.map(row => burdens_of(row, limit))
+  prove every at, row in parts { rows[at] == burdens(row, limit) }
+  Excess { parts, rows }
+}
+
+// Dry and wet loads count alike when plans are compared.
+pub fn total_loads(sources: [Source]) -> List<Amount> {
+  sources.map(source => source.load.dry.plus(source.load.wet))
 }
 
 fn only_controllable(amounts: [Amount], is_controllable: [Bool]) -> List<Amount> {
   List.filled_by(amounts.size, at => if is_controllable[at] { amounts[at] } else { zero })
 }
 
-// The linear program has one limit for all of its rows. So where sources that aren't controllable
-// take up part of it, they're left out, and the others are made larger to match.
-fn packing_row(parts: [Amount], is_controllable: [Bool], limit: Amount) -> List<F64> {
-  free = excess.free_fraction(burdens_of(parts, limit), is_controllable)
-  only_controllable(parts, is_controllable).map(part => part.value / free)
+// The fraction of its load that each source would keep, if cuts didn't have to be rounded.
+fn most_load_kept(
+  over: Excess,
+  loads: [Amount],
+  is_controllable: [Bool],
+  limit: Amount,
+) -> Packing {
+  // The linear program has one limit for all of its rows. So where sources that aren't controllable
+  // take up part of it, they're left out, and the others are made larger to match.
+  rows = List.filled_by(over.rows.size, at => {
+    free = excess.free_fraction(over.rows[at], is_controllable)
+    only_controllable(over.parts[at], is_controllable).map(part => part.value / free)
+  })
+
+  packing.solve(rows, limit.value, loads.map(load => load.value))
+}
+
+// Rounds the cut up, unless it's only above a hundredth of a percent by a rounding error. What that
+// lets through has to be within the tolerance, or one source would take the room of the others.
+fn cut_keeping(fraction: F64) -> Cut {
+  kept = (fraction * F64(whole) * (1.0 + tolerance / 2.0)).to_int(0, whole)
+    else panic("a fraction is from 0 to 1")
+  Percent.units(whole - kept)
 }
 
 // The linear program's fractions only set goals. Easing toward them from a complete cut can't pass
@@ -124,6 +115,25 @@ fn targeted_cuts(
 
   ledger.ease(List<Cut>.filled(loads.size, 0), largest_first)
   ledger.cuts
+}
+
+// Whether the cuts keep as much load as the fractions do, less a hundredth of a percent of it all.
+fn keeps_as_much(cuts: [Cut], fractions: [F64], loads: [Amount]) -> Bool {
+  var least = 0.0
+  for source, load in loads { least += load.value * (fractions[source] - 1.0 / F64(whole)) }
+  remaining(loads, cuts).value >= least
+}
+
+// Whether the source reaches a bed that would be above the limit if its cut were any smaller.
+spec fn is_needed(source: Int, beds: [BedExposure], cuts: [Cut], limit: Amount) -> Bool {
+  any bed in beds {
+    any weather: Weather {
+      parts = bed.contributions.during(weather)
+      not is_within(bed.total.during(weather), limit)
+        and (parts.get(source) else zero).value > 0.0
+        and is_tight(source, cuts, burdens(parts, limit))
+    }
+  }
 }
 
 pub fn plan(beds: [BedExposure], sources: [Source], limit: Amount) -> Plans {
@@ -180,11 +190,10 @@ pub fn plan(beds: [BedExposure], sources: [Source], limit: Amount) -> Plans {
   obstacles.check_limit(beds, is_controllable, limit)
 
   // The load that can't be cut is the same in every plan, so it's left out when they're compared.
-  loads = only_controllable(loads_of(sources), is_controllable)
+  loads = only_controllable(total_loads(sources), is_controllable)
   over = excess_at(beds, limit)
   equal = over.equal_cuts(is_controllable)
-  rows = rows_above(beds, limit).map(parts => packing_row(parts, is_controllable, limit))
-  best = packing.solve(rows, limit.value, values_of(loads))
+  best = most_load_kept(over, loads, is_controllable, limit)
   targeted = targeted_cuts(over, best.fractions, equal, loads, is_controllable)
 
   // What's proved of `over` holds of the beds that it was made from.
@@ -199,5 +208,3 @@ pub fn plan(beds: [BedExposure], sources: [Source], limit: Amount) -> Plans {
   is_least = best.is_best and keeps_as_much(targeted, best.fractions, loads)
   Plans { equal, targeted, is_least }
 }
-
-fn values_of(amounts: [Amount]) -> List<F64> { amounts.map(part => part.value) }

@@ -162,7 +162,7 @@ fn cuts_table(sources: [Source], plans: Plans) -> Text {
     rows.push([source.name, percent_text(plans.equal[at]), percent_text(plans.targeted[at])])
   }
 
-  loads = reduction.loads_of(sources)
+  loads = reduction.total_loads(sources)
   rows.push([
     "(all the load)",
     removed_text(loads, plans.equal),
