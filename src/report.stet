@@ -5,11 +5,12 @@ import ./cover { Choice }
 import ./estuary { Estuary }
 import ./exposure { BedExposure }
 import ./funding { Proposal, Verdict }
+import ./items { Item, source_of, weather_of }
 import ./layout { Layout, Source }
 import ./notation { number }
 import ./percent { Cut, Percent, remaining }
 import ./reduction { Plans }
-import ./sampling { Coverage, CoveredBy, Policy, Remainder, Sighting, Survey }
+import ./sampling { Coverage, CoveredBy, Policy, Remainder, Survey }
 import ./scheme { Budget, Problem }
 import ./solution
 import ./weather { Weather, by_weather }
@@ -81,9 +82,14 @@ pub fn beds(estuary: Estuary) -> Text {
   text
 }
 
-fn sighting_text(sighting: Sighting, sources: [Source]) -> Text {
-  name = sources[sighting.source].name
-  if sighting.weathers is [only] { "{name} ({only.name} only)" } else { name }
+// A source's items are side by side, and it's named once for both.
+fn covers_text(covered: [Item], sources: [Source]) -> Text {
+  names = covered.chunks_by(source_of).map(its_items => {
+    name = sources[source_of(its_items[0])].name
+    if its_items is [only] { "{name} ({weather_of(only).name} only)" } else { name }
+  })
+
+  names.join(", ")
 }
 
 fn coverage_text(coverage: Coverage, layout: Layout) -> Text {
@@ -110,7 +116,7 @@ pub fn stations(estuary: Estuary, policy: Policy, max_stations: Size) -> Text {
       + "so no stations are chosen.\n"
   }
 
-  choice = sampling.choose_stations(estuary, surveyed, max_stations)
+  choice = sampling.choose_stations(surveyed, max_stations)
   choice_text(choice, surveyed, estuary.layout, max_stations)
 }
 
@@ -131,8 +137,8 @@ fn choice_text(choice: Choice, surveyed: Survey, layout: Layout, max_stations: S
   var station_rows: List<List<Text>> = [["Station", "Reach", "Covers"]]
   for at in choice.sites {
     station = layout.stations[at]
-    covers = surveyed.covered[at].map(sighting => sighting_text(sighting, layout.sources))
-    station_rows.push([station.name, layout.reaches[station.reach].name, covers.join(", ")])
+    covers = covers_text(surveyed.sites[at].items, layout.sources)
+    station_rows.push([station.name, layout.reaches[station.reach].name, covers])
   }
 
   if not choice.sites.is_empty() { text.add("\n{unicode.format_table(station_rows, [])}") }
@@ -142,7 +148,7 @@ fn choice_text(choice: Choice, surveyed: Survey, layout: Layout, max_stations: S
     source_rows.push([
       layout.sources[main.source].name,
       percent_text(main.overall_share),
-      covered_by_text(surveyed.covered_by(main.source, choice.sites, layout.stations), layout),
+      covered_by_text(surveyed.covered_by(main.source, choice.sites), layout),
     ])
   }
 

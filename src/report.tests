@@ -353,11 +353,11 @@ test "a level that's exactly on a limit is detected and needs no cut, unlike one
 ) {
   drawn = problems.read_estuary(level_file(seed, level))
   policy = Policy { main_share: 10, detection_limit: Amount(F64(level)) }
-  expect sampling.survey(drawn, policy).covered.all(sightings => sightings.size == 1)
+  expect sampling.survey(drawn, policy).sites.all(site => site.items == [0, 1])
   expect reductions(drawn, Amount(F64(level))).contains("No reductions")
 
   stricter = Policy { ..policy, detection_limit: Amount(F64(level) * 1.000000002) }
-  expect sampling.survey(drawn, stricter).covered.all(sightings => sightings.is_empty())
+  expect sampling.survey(drawn, stricter).sites.all(site => site.items.is_empty())
   expect not reductions(drawn, Amount(F64(level) / 1.000000002)).contains("No reductions")
 }
 

@@ -3,6 +3,7 @@ import ./amount { Amount }
 import ./cover { Site }
 import ./estuary { Estuary }
 import ./exposure { BedExposure }
+import ./items { Item, by_item, has_item, item_of, part_of, source_of, weather_of }
 import ./layout { Station }
 import ./percent { FinePercent, Percent }
 import ./solution { Contributions }
@@ -11,13 +12,6 @@ import ./weather { ByWeather, Weather, by_weather }
 pub data Policy {
   main_share: Percent,      // A source stands out at a place if it has at least this share there.
   detection_limit: Amount,  // A station can't see a source that contributes less than this.
-}
-
-// A source, and the kinds of weather in which something holds of it.
-pub data Sighting { source: Size, weathers: List<Weather> }
-
-spec fn is_sighted(sightings: [Sighting], source: Int, weather: Weather) -> Bool {
-  any sighting in sightings { sighting.source == source and sighting.weathers.has(weather) }
 }
 
 spec fn stands_out(source: Int, parts: [Amount], main_share: Percent) -> Bool {
@@ -39,83 +33,75 @@ spec fn can_pick_out(source: Int, parts: [Amount], policy: Policy) -> Bool {
     and part.value * 1.000000001 >= policy.detection_limit.value
 }
 
-// For each source, whether it has at least that share of a place's runoff.
-fn standing_out(parts: [Amount], main_share: Percent) -> List<Bool> {
-  claim result.size == parts.size
-  claim every source in 0..parts.size { result[source] == stands_out(source, parts, main_share) }
+// For each item, whether its source has at least that share of a place's runoff in its weather.
+fn standing_out(place: Contributions, main_share: Percent) -> List<Bool> {
+  claim result.size == 2 * place.dry.size
+  claim every item in 0..result.size {
+    result[item] == stands_out(source_of(item), place.during(weather_of(item)), main_share)
+  }
 
-  shares = exposure.shares(parts) else return List.filled(parts.size, false)
-  shares.map(share => share >= main_share)
+  shares = by_weather(weather => exposure.shares(place.during(weather)))
+  by_item(place.dry.size, item => {
+    shares.during(weather_of(item)) is some(all) and all[source_of(item)] >= main_share
+  })
 }
 
-// For each source, whether it stands out at some bed.
-fn main_during(
-  weather: Weather,
-  beds: [BedExposure],
-  source_count: Size,
-  main_share: Percent,
-) -> List<Bool> {
-  claim result.size == source_count
+// For each item, whether it stands out at some bed.
+fn main_items(beds: [BedExposure], source_count: Size, main_share: Percent) -> List<Bool> {
+  claim result.size == 2 * source_count
   claim every source in 0..source_count {
-    result[source] == is_main(source, weather, beds, main_share)
-  }
-
-  var found = List.filled(source_count, false)
-  for bed in beds {
-    here = standing_out(bed.contributions.during(weather), main_share)
-    for source, edit is_found in found { is_found = is_found or here[source] }
-  }
-
-  found
-}
-
-// The main sources that a sample from a place would pick out.
-fn sightings_at(
-  place: Contributions,
-  main: ByWeather<List<Bool>>,
-  policy: Policy,
-) -> List<Sighting> {
-  spec count = place.dry.size
-  proved require place.wet.size == count and main.dry.size == count and main.wet.size == count
-  claim every sighting in result { sighting.source < count and not sighting.weathers.is_empty() }
-  claim every source in 0..count {
     every weather: Weather {
-      is_sighted(result, source, weather)
-        == (main.during(weather)[source] and can_pick_out(source, place.during(weather), policy))
+      result[item_of(source, weather)] == is_main(source, weather, beds, main_share)
     }
   }
 
-  here = by_weather(weather => standing_out(place.during(weather), policy.main_share))
-  var found = List<Sighting>()
-  for source in 0..place.dry.size {
-    invariant every sighting in found {
-      sighting.source < source and not sighting.weathers.is_empty()
-    }
-
-    invariant every done in 0..source {
-      every weather: Weather {
-        is_sighted(found, done, weather)
-          == (main.during(weather)[done] and can_pick_out(done, place.during(weather), policy))
-      }
-    }
-
-    weathers = Weather.all.filter(weather => {
-      main.during(weather)[source]
-        and here.during(weather)[source]
-        and amount.is_within(policy.detection_limit, place.during(weather)[source])
-    })
-
-    if not weathers.is_empty() { found.push(Sighting { source, weathers }) }
+  var found = by_item(source_count, _ => false)
+  for bed in beds {
+    here = standing_out(bed.contributions, main_share)
+    for item, edit is_found in found { is_found = is_found or here[item] }
   }
 
   found
 }
 
-// What the sighted sources bring to a place, added up over the weathers in which they're sighted.
-fn strength_at(place: Contributions, sightings: [Sighting]) -> Amount {
-  amount.total(sightings.flat_map(sighting => {
-    sighting.weathers.map(weather => place.during(weather)[sighting.source])
-  }))
+// The main items that a sample from a place would pick out, in order.
+fn items_covered(place: Contributions, main: [Bool], policy: Policy) -> List<Item> {
+  proved require place.wet.size == place.dry.size and main.size == 2 * place.dry.size
+  claim every item in result { item < main.size }
+  claim every item in 0..main.size {
+    result.has(item)
+      == (main[item] and can_pick_out(source_of(item), place.during(weather_of(item)), policy))
+  }
+
+  here = standing_out(place, policy.main_share)
+  var found = List<Item>()
+  for item in 0..main.size {
+    invariant every done in found { done < item }
+    invariant every done in 0..item {
+      found.has(done)
+        == (main[done] and can_pick_out(source_of(done), place.during(weather_of(done)), policy))
+    }
+
+    if not main[item] or not here[item] { continue }
+    if amount.is_within(policy.detection_limit, part_of(item, place)) { found.push(item) }
+  }
+
+  found
+}
+
+fn site_of(station: Station, place: Contributions, main: [Bool], policy: Policy) -> Site {
+  proved require place.wet.size == place.dry.size and main.size == 2 * place.dry.size
+  claim result.is_accessible == station.is_accessible
+  claim every source in 0..place.dry.size {
+    every weather: Weather {
+      has_item(result.items, source, weather)
+        == (main[item_of(source, weather)] and can_pick_out(source, place.during(weather), policy))
+    }
+  }
+
+  items = items_covered(place, main, policy)
+  strength = amount.total(items.map(item => part_of(item, place)))
+  Site { is_accessible: station.is_accessible, items, strength }
 }
 
 // What each source brings to all the beds, in dry and wet weather together.
@@ -127,40 +113,39 @@ fn overall_runoff(beds: [BedExposure], source_count: Size) -> List<Amount> {
   })
 }
 
-// Each source in each kind of weather is a separate item to cover.
-fn item_of(source: Size, weather: Weather) -> Size { 2 * source + Int(weather) }
-
-fn by_item<T>(source_count: Size, make: fn(Size, Weather) -> T) -> List<T> {
-  List.filled_by(2 * source_count, item => make(item / 2, Weather.all[item % 2]))
-}
-
 // Each item's share of what all the sources bring to all the beds, in both kinds of weather.
 fn item_shares(beds: [BedExposure], source_count: Size) -> List<FinePercent> {
   claim result.size == 2 * source_count
 
-  runoff = by_item(source_count, (source, weather) => {
-    amount.total(beds.map(bed => bed.contributions.during(weather)[source]))
+  runoff = by_item(source_count, item => {
+    amount.total(beds.map(bed => part_of(item, bed.contributions)))
   })
 
   exposure.fine_shares(runoff) else List.filled(runoff.size, FinePercent(0))
+}
+
+// An item is worth covering whenever it's main, even if its share rounds to nothing.
+fn worths_of(main: [Bool], shares: [FinePercent]) -> List<Size> {
+  claim result.size == main.size
+  claim every item, worth in result {
+    worth == if main[item] { max(shares[item].units, 1) } else { 0 }
+  }
+
+  List.filled_by(main.size, item => Size(if main[item] { max(shares[item].units, 1) } else { 0 }))
 }
 
 // The share of a bed's runoff, in one kind of weather, from the sources that aren't main then.
 pub data Remainder { bed: Text, weather: Weather, share: Percent }
 
 // Those that are as large as a main source's share, in the order of the beds.
-fn large_remainders(
-  beds: [BedExposure],
-  main: ByWeather<List<Bool>>,
-  main_share: Percent,
-) -> List<Remainder> {
+fn large_remainders(beds: [BedExposure], main: [Bool], main_share: Percent) -> List<Remainder> {
   var found = List<Remainder>()
   for bed in beds {
     for weather in Weather.all {
       shares = exposure.shares(bed.contributions.during(weather)) else continue
       var share = Percent(0)
-      for source, is_main_now in main.during(weather) {
-        if not is_main_now { share += shares[source] }
+      for source, its_share in shares {
+        if not main[item_of(source, weather)] { share += its_share }
       }
 
       if share >= main_share { found.push(Remainder { bed: bed.name, weather, share }) }
@@ -175,10 +160,8 @@ pub data MainSource { source: Size, overall_share: Percent, fine_share: FinePerc
 
 pub data Survey {
   main_sources: List<MainSource>,  // The largest is first.
-  main: ByWeather<List<Bool>>,     // For each of the layout's sources, whether it's a main one.
-  item_shares: List<FinePercent>,  // At the positions that `item_of` gives.
-  covered: List<List<Sighting>>,   // The main sources that each of the layout's stations covers.
-  strengths: List<Amount>,         // What those sources bring to each station.
+  worths: List<Size>,              // What covering each item is worth, which is 0 unless it's main.
+  sites: List<Site>,               // Each of the layout's stations, with the items that it covers.
   remainders: List<Remainder>,     // The most exposed bed is first.
 }
 
@@ -195,22 +178,23 @@ spec fn is_listed(source: Int, main_sources: [MainSource]) -> Bool {
   any main in main_sources { main.source == source }
 }
 
-fn list_main(main: ByWeather<List<Bool>>, runoff: [Amount]) -> List<MainSource> {
-  proved require main.dry.size == runoff.size and main.wet.size == runoff.size
+fn list_main(main: [Bool], runoff: [Amount]) -> List<MainSource> {
+  proved require main.size == 2 * runoff.size
   claim every source in 0..runoff.size {
-    is_listed(source, result) == (main.dry[source] or main.wet[source])
+    is_listed(source, result) == (main[item_of(source, :dry)] or main[item_of(source, :wet)])
   }
 
   shares = exposure.shares(runoff) else List.filled(runoff.size, Percent(0))
   fine_shares = exposure.fine_shares(runoff) else List.filled(runoff.size, FinePercent(0))
-  var found = List<MainSource>()
-  for source, overall_share in shares {
-    if main.dry[source] or main.wet[source] {
-      found.push(MainSource { source, overall_share, fine_share: fine_shares[source] })
-    }
-  }
-
-  found.sorted_by(listed => (-listed.overall_share, -listed.fine_share))
+  List
+    .filled_by(runoff.size, source => Size(source))
+    .filter(source => main[item_of(source, :dry)] or main[item_of(source, :wet)])
+    .map(source => MainSource {
+      source,
+      overall_share: shares[source],
+      fine_share: fine_shares[source],
+    })
+    .sorted_by(listed => (-listed.overall_share, -listed.fine_share))
 }
 
 pub fn survey(estuary: Estuary, policy: Policy) -> Survey {
@@ -227,100 +211,49 @@ pub fn survey(estuary: Estuary, policy: Policy) -> Survey {
     }
   }
 
+  claim result.sites.size == estuary.layout.stations.size
+  claim every at, station in estuary.layout.stations {
+    result.sites[at].is_accessible == station.is_accessible
+  }
+
   // A station covers a source just when it can pick it out, in weather in which it's a main one.
-  claim result.covered.size == estuary.layout.stations.size
   claim every station, place in at_stations(estuary) {
     every source in 0..estuary.layout.sources.size {
       every weather: Weather {
-        is_sighted(result.covered[station], source, weather)
+        result.covers(station, source, weather)
           == (is_main(source, weather, all_beds, policy.main_share)
             and can_pick_out(source, place.during(weather), policy))
       }
     }
   }
 
-  claim every sightings in result.covered {
-    every sighting in sightings { not sighting.weathers.is_empty() }
-  }
-
   source_count = estuary.layout.sources.size
   var beds = exposure.at_beds(estuary)
-  main = by_weather(weather => main_during(weather, beds, source_count, policy.main_share))
+  main = main_items(beds, source_count, policy.main_share)
   main_sources = list_main(main, overall_runoff(beds, source_count))
-  shares = item_shares(beds, source_count)
+  worths = worths_of(main, item_shares(beds, source_count))
   exposure.rank(edit beds)
   remainders = large_remainders(beds, main, policy.main_share)
 
   // The stations come last, so that their contributions and the beds' aren't in memory together.
   places = at_stations(estuary)
-  covered = places.map(place => sightings_at(place, main, policy))
-  strengths = List.filled_by(places.size, at => strength_at(places[at], covered[at]))
-  Survey { main_sources, main, item_shares: shares, covered, strengths, remainders }
+  stations = estuary.layout.stations
+  sites = List.filled_by(stations.size, at => site_of(stations[at], places[at], main, policy))
+  Survey { main_sources, worths, sites, remainders }
 }
 
 spec fn Survey.needs_cover(self, source: Int, weather: Weather) -> Bool {
-  @main.during(weather).get(source) == true
+  @worths.get(2 * source + Int(weather)) is some(worth) and worth > 0
 }
 
 spec fn Survey.covers(self, station: Int, source: Int, weather: Weather) -> Bool {
-  @covered.get(station) is some(sightings) and is_sighted(sightings, source, weather)
-}
-
-// Unlike `item_of` this can't overflow, so a claim can use it for every source.
-spec fn has_item(items: [Size], source: Int, weather: Weather) -> Bool {
-  any item in items { item == 2 * source + Int(weather) }
-}
-
-fn items_of(sightings: [Sighting]) -> List<Size> {
-  claim every source: Size {
-    every weather: Weather {
-      has_item(result, source, weather) == is_sighted(sightings, source, weather)
-    }
-  }
-
-  sightings.flat_map(
-    sighting => sighting.weathers.map(weather => item_of(sighting.source, weather))
-  )
-}
-
-fn Survey.sites(self, stations: [Station]) -> List<Site> {
-  claim result.size == stations.size
-  claim every at, site in result {
-    site.is_accessible == stations[at].is_accessible and every source: Size {
-      every weather: Weather {
-        has_item(site.items, source, weather) == @covers(at, source, weather)
-      }
-    }
-  }
-
-  List.filled_by(stations.size, at => Site {
-    is_accessible: stations[at].is_accessible,
-    items: items_of(@covered[at]),
-    strength: @strengths[at],
-  })
-}
-
-// A source is worth covering whenever it's main, even if its share then rounds to nothing.
-fn Survey.weights(self, source_count: Size) -> List<Size> {
-  claim result.size == 2 * source_count
-  claim every source in 0..source_count {
-    every weather: Weather {
-      item = item_of(source, weather)
-      result[item]
-        == if @needs_cover(source, weather) { max(@item_shares[item].units, 1) } else { 0 }
-    }
-  }
-
-  by_item(source_count, (source, weather) => {
-    share = @item_shares[item_of(source, weather)]
-    Size(if @main.during(weather)[source] { max(share.units, 1) } else { 0 })
-  })
+  @sites.get(station) is some(site) and has_item(site.items, source, weather)
 }
 
 // Returns positions in the layout's list of stations.
-pub fn choose_stations(estuary: Estuary, surveyed: Survey, max_stations: Size) -> cover.Choice {
+pub fn choose_stations(surveyed: Survey, max_stations: Size) -> cover.Choice {
   claim result.sites.size <= max_stations
-  claim every station in result.sites { estuary.layout.stations[station].is_accessible }
+  claim every station in result.sites { surveyed.sites[station].is_accessible }
   claim every later in 0..result.sites.size {
     every earlier in 0..later { result.sites[earlier] != result.sites[later] }
   }
@@ -328,9 +261,9 @@ pub fn choose_stations(estuary: Estuary, surveyed: Survey, max_stations: Size) -
   // While the lab has a visit to spare, no main source goes unwatched in any weather in which the
   // lab could watch it.
   claim if result.sites.size < max_stations {
-    every source in 0..estuary.layout.sources.size {
+    every source: Size {
       every weather: Weather {
-        every at, station in estuary.layout.stations {
+        every at, station in surveyed.sites {
           if surveyed.needs_cover(source, weather)
               and station.is_accessible
               and surveyed.covers(at, source, weather) {
@@ -342,26 +275,15 @@ pub fn choose_stations(estuary: Estuary, surveyed: Survey, max_stations: Size) -
   }
 
   claim if result.is_best {
-    cover.is_unbeaten(
-      result.sites,
-      surveyed.sites(estuary.layout.stations),
-      surveyed.weights(estuary.layout.sources.size),
-      max_stations,
-    )
+    cover.is_unbeaten(result.sites, surveyed.sites, surveyed.worths, max_stations)
   }
 
   // The lab is never sent to a station if a stronger one would lose it no cover.
   claim every station in result.sites {
-    cover.is_strongest(
-      station,
-      result.sites,
-      surveyed.sites(estuary.layout.stations),
-      surveyed.weights(estuary.layout.sources.size),
-    )
+    cover.is_strongest(station, result.sites, surveyed.sites, surveyed.worths)
   }
 
-  layout = estuary.layout
-  cover.choose(surveyed.sites(layout.stations), surveyed.weights(layout.sources.size), max_stations)
+  cover.choose(surveyed.sites, surveyed.worths, max_stations)
 }
 
 // The chosen stations that cover a source in one kind of weather, or why there are none.
@@ -373,11 +295,10 @@ spec fn Coverage.holds(
   weather: Weather,
   chosen: [Size],
   surveyed: Survey,
-  stations: [Station],
 ) -> Bool {
   is_watched = any at in chosen { surveyed.covers(at, source, weather) }
-  is_seen = any at in 0..stations.size { surveyed.covers(at, source, weather) }
-  is_in_reach = any at, station in stations {
+  is_seen = any at in 0..surveyed.sites.size { surveyed.covers(at, source, weather) }
+  is_in_reach = any at, station in surveyed.sites {
     station.is_accessible and surveyed.covers(at, source, weather)
   }
 
@@ -391,46 +312,39 @@ spec fn Coverage.holds(
   }
 }
 
-fn Survey.coverage(
-  self,
-  source: Size,
-  weather: Weather,
-  chosen: [Size],
-  stations: [Station],
-) -> Coverage {
-  claim result.holds(source, weather, chosen, self, stations)
+fn Survey.coverage(self, source: Size, weather: Weather, chosen: [Size]) -> Coverage {
+  claim result.holds(source, weather, chosen, self)
 
-  is_able = @covered.map(sightings => {
-    sightings.any(sighting => sighting.source == source and sighting.weathers.has(weather))
-  })
-
-  covering = chosen.filter(at => is_able[at])
+  item = item_of(source, weather)
+  covering = chosen.filter(at => @sites[at].items.has(item))
   if not covering.is_empty() { return :covered(covering) }
 
-  able = List.filled_by(stations.size, at => at).filter(at => is_able[at])
+  able = List.filled_by(@sites.size, at => at).filter(at => @sites[at].items.has(item))
   if able.is_empty() { return :no_station }
-  if able.any(at => stations[at].is_accessible) { :needs_more_stations } else { :only_inaccessible }
+  if able.any(at => @sites[at].is_accessible) { :needs_more_stations } else { :only_inaccessible }
 }
 
 pub type CoveredBy = whenever_main(Coverage) | differs(ByWeather<Coverage>)
 
-pub fn Survey.covered_by(self, source: Size, chosen: [Size], stations: [Station]) -> CoveredBy {
+pub fn Survey.covered_by(self, source: Size, chosen: [Size]) -> CoveredBy {
   // One entry never hides a kind of weather in which the source is main and it isn't true.
   claim if result is :whenever_main(entry) {
     every weather: Weather {
-      if @needs_cover(source, weather) { entry.holds(source, weather, chosen, self, stations) }
+      if @needs_cover(source, weather) { entry.holds(source, weather, chosen, self) }
     }
   }
 
   claim if result is :differs(entries) {
     entries.dry != entries.wet and every weather: Weather {
-      @needs_cover(source, weather)
-        and entries.during(weather).holds(source, weather, chosen, self, stations)
+      @needs_cover(source, weather) and entries.during(weather).holds(source, weather, chosen, self)
     }
   }
 
-  found = by_weather(weather => @coverage(source, weather, chosen, stations))
-  if not @main.dry[source] { return :whenever_main(found.wet) }
-  if not @main.wet[source] or found.dry == found.wet { return :whenever_main(found.dry) }
+  found = by_weather(weather => @coverage(source, weather, chosen))
+  if @worths[item_of(source, :dry)] == 0 { return :whenever_main(found.wet) }
+  if @worths[item_of(source, :wet)] == 0 or found.dry == found.wet {
+    return :whenever_main(found.dry)
+  }
+
   :differs(found)
 }
