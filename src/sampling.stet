@@ -1,5 +1,5 @@
 // Which sources matter at the beds, and which stations to visit to watch them.
-import ./amount { Amount }
+import ./amount { Amount, zero }
 import ./cover { Site }
 import ./estuary { Estuary }
 import ./exposure { BedExposure }
@@ -104,22 +104,34 @@ fn site_of(station: Station, place: Contributions, main: [Bool], policy: Policy)
   Site { is_accessible: station.is_accessible, items, strength }
 }
 
-// What each source brings to all the beds, in dry and wet weather together.
-fn overall_runoff(beds: [BedExposure], source_count: Size) -> List<Amount> {
-  claim result.size == source_count
+// What's brought to all the beds together.
+data Runoff { by_item: List<Amount>, by_source: List<Amount> }
 
-  List.filled_by(source_count, source => {
-    amount.total(beds.map(bed => bed.contributions.dry[source].plus(bed.contributions.wet[source])))
-  })
+// A source's two kinds of weather are added at each bed. Adding its two items at the end would
+// round differently, and change which of two tied sources gets a spare hundredth of a percent.
+fn runoff_at(beds: [BedExposure], source_count: Size) -> Runoff {
+  claim result.by_item.size == 2 * source_count and result.by_source.size == source_count
+
+  var runoff = Runoff {
+    by_item: by_item(source_count, _ => zero),
+    by_source: List.filled(source_count, zero),
+  }
+
+  for bed in beds {
+    for source in 0..source_count {
+      (dry, wet) = (bed.contributions.dry[source], bed.contributions.wet[source])
+      runoff.by_item[item_of(source, :dry)].add(dry)
+      runoff.by_item[item_of(source, :wet)].add(wet)
+      runoff.by_source[source].add(dry.plus(wet))
+    }
+  }
+
+  runoff
 }
 
-// Each item's share of what all the sources bring to all the beds, in both kinds of weather.
-fn item_shares(beds: [BedExposure], source_count: Size) -> List<FinePercent> {
-  claim result.size == 2 * source_count
-
-  runoff = by_item(source_count, item => {
-    amount.total(beds.map(bed => part_of(item, bed.contributions)))
-  })
+// Each part's share of the runoff at all the beds, or 0 if there's none.
+fn fine_shares_of(runoff: [Amount]) -> List<FinePercent> {
+  claim result.size == runoff.size
 
   exposure.fine_shares(runoff) else List.filled(runoff.size, FinePercent(0))
 }
@@ -185,7 +197,7 @@ fn list_main(main: [Bool], runoff: [Amount]) -> List<MainSource> {
   }
 
   shares = exposure.shares(runoff) else List.filled(runoff.size, Percent(0))
-  fine_shares = exposure.fine_shares(runoff) else List.filled(runoff.size, FinePercent(0))
+  fine_shares = fine_shares_of(runoff)
   List
     .filled_by(runoff.size, source => Size(source))
     .filter(source => main[item_of(source, :dry)] or main[item_of(source, :wet)])
@@ -230,8 +242,9 @@ pub fn survey(estuary: Estuary, policy: Policy) -> Survey {
   source_count = estuary.layout.sources.size
   var beds = exposure.at_beds(estuary)
   main = main_items(beds, source_count, policy.main_share)
-  main_sources = list_main(main, overall_runoff(beds, source_count))
-  worths = worths_of(main, item_shares(beds, source_count))
+  runoff = runoff_at(beds, source_count)
+  main_sources = list_main(main, runoff.by_source)
+  worths = worths_of(main, fine_shares_of(runoff.by_item))
   exposure.rank(edit beds)
   remainders = large_remainders(beds, main, policy.main_share)
 
