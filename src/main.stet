@@ -7,8 +7,8 @@ import ./percent { Percent }
 import ./problems
 import ./reader
 import ./report
-import ./sampling { Policy }
 import ./scheme { Budget }
+import ./survey { Policy }
 
 // Solves the steady spread of runoff through an estuary, in dry and wet weather. FILE describes the
 // estuary, or is - for standard input.

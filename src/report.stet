@@ -2,6 +2,7 @@
 import unicode { Align }
 import ./amount { Amount }
 import ./cover { Choice }
+import ./coverage { Coverage, CoveredBy }
 import ./estuary { Estuary }
 import ./exposure { BedExposure }
 import ./funding { Proposal, Verdict }
@@ -10,9 +11,11 @@ import ./layout { Layout, Source }
 import ./notation { number }
 import ./percent { Cut, Percent, remaining }
 import ./reduction { Plans }
-import ./sampling { Coverage, CoveredBy, Policy, Remainder, Survey }
+import ./remainders { Remainder }
+import ./sampling
 import ./scheme { Budget, Problem }
 import ./solution
+import ./survey { Policy, Survey }
 import ./weather { Weather, by_weather }
 
 const cut_short_line = "The search was cut short, so a better choice may exist.\n"
@@ -110,7 +113,7 @@ fn covered_by_text(covered_by: CoveredBy, layout: Layout) -> Text {
 }
 
 pub fn stations(estuary: Estuary, policy: Policy, max_stations: Size) -> Text {
-  surveyed = sampling.survey(estuary, policy)
+  surveyed = Survey(estuary, policy)
   if surveyed.main_sources.is_empty() {
     return "No source supplies {percent_text(policy.main_share)} of the runoff at any bed, "
       + "so no stations are chosen.\n"
@@ -148,7 +151,7 @@ fn choice_text(choice: Choice, surveyed: Survey, layout: Layout, max_stations: S
     source_rows.push([
       layout.sources[main.source].name,
       percent_text(main.overall_share),
-      covered_by_text(surveyed.covered_by(main.source, choice.sites), layout),
+      covered_by_text(coverage.covered_by(main.source, choice.sites, surveyed), layout),
     ])
   }
 

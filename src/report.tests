@@ -353,11 +353,11 @@ test "a level that's exactly on a limit is detected and needs no cut, unlike one
 ) {
   drawn = problems.read_estuary(level_file(seed, level))
   policy = Policy { main_share: 10, detection_limit: Amount(F64(level)) }
-  expect sampling.survey(drawn, policy).sites.all(site => site.items == [0, 1])
+  expect Survey(drawn, policy).sites.all(site => site.items == [0, 1])
   expect reductions(drawn, Amount(F64(level))).contains("No reductions")
 
   stricter = Policy { ..policy, detection_limit: Amount(F64(level) * 1.000000002) }
-  expect sampling.survey(drawn, stricter).sites.all(site => site.items.is_empty())
+  expect Survey(drawn, stricter).sites.all(site => site.items.is_empty())
   expect not reductions(drawn, Amount(F64(level) / 1.000000002)).contains("No reductions")
 }
 
@@ -632,7 +632,7 @@ const heron: [u8] = embed "../examples/heron.estuary"
 
 test "a search for stations that was cut short says so" {
   sound = problems.read_estuary(heron.utf8_lossy())
-  surveyed = sampling.survey(sound, Policy { main_share: 10, detection_limit: Amount(0.0) })
+  surveyed = Survey(sound, Policy { main_share: 10, detection_limit: Amount(0.0) })
   choice = Choice { sites: [0], is_best: each(true, false) }
   expect choice_text(choice, surveyed, sound.layout, 1).contains("cut short") == not choice.is_best
 }
