@@ -1,5 +1,5 @@
 // Chooses the few sites that together cover the greatest weight of items, by branch and bound.
-part cover_swaps, proofs/cover_bound, proofs/cover_search, proofs/cover_swaps
+part cover_refinement, proofs/cover_bound, proofs/cover_refinement, proofs/cover_search
 
 import ./amount { Amount }
 
@@ -85,6 +85,19 @@ pub spec fn is_strongest(site: Size, chosen: [Size], sites: [Site], weights: [Si
 }
 
 data Problem { sites: [Site], weights: [Size], allowed: Size }
+
+spec fn Problem.are_accessible(self, listed: [Size]) -> Bool {
+  (every site in listed { site < @sites.size and @sites[site].is_accessible })
+    and every at, site in @sites {
+      if site.is_accessible { listed.has(at) }
+    }
+}
+
+fn Problem.accessible(self) -> List<Size> {
+  claim @are_accessible(result)
+
+  List.filled_by(@sites.size, at => Size(at)).filter(at => @sites[at].is_accessible)
+}
 
 // Some sites that have been chosen, and the rest that may still join them.
 data Branch {
@@ -293,21 +306,13 @@ pub fn choose(sites: [Site], weights: [Size], allowed: Size, effort: Int = usual
   // Nor does it keep a site that a stronger one could replace.
   claim every site in result.sites { is_strongest(site, result.sites, sites, weights) }
 
-  var open = List<Size>()
-  for at, site in sites {
-    invariant every done in 0..at {
-      if sites[done].is_accessible { open.has(done) }
-    }
-
-    if site.is_accessible { open.push(at) }
-  }
-
-  var search = Search { effort_left: effort }
-  root = Branch { chosen: [], open, covered_weight: 0, uncovered: weights }
   problem = Problem { sites, weights, allowed }
+  accessible = problem.accessible()
+  var search = Search { effort_left: effort }
+  root = Branch { chosen: [], open: accessible, covered_weight: 0, uncovered: weights }
   search.explore(root, problem)
-  strongest = problem.strengthened(search.best)
-  listed = problem.in_order(strongest)
-  proof wider_weighs_more(listed, strongest, sites, weights)
+  refined = problem.refined(search.best, accessible)
+  listed = problem.in_order(refined)
+  proof wider_weighs_more(listed, refined, sites, weights)
   Choice { sites: listed, is_best: search.is_complete }
 }

@@ -1,4 +1,5 @@
-// Swaps the sites that the search chose for stronger ones, wherever that loses no cover.
+// Refines the choice that the search found, without losing cover. It swaps sites for stronger ones,
+// drops those that aren't needed, adds others in the room that's left, and puts them in order.
 part of cover
 
 // Each item's weight, or 0 if one of these sites covers it.
@@ -8,12 +9,6 @@ fn Problem.left_by(self, chosen: [Size]) -> List<Size> {
   var left = copy @weights
   for site in chosen { _ = mark_covered(edit left, @sites[site]) }
   left
-}
-
-fn Problem.accessible(self) -> List<Size> {
-  claim @are_accessible(result)
-
-  List.filled_by(@sites.size, at => Size(at)).filter(at => @sites[at].is_accessible)
 }
 
 // Whether this site is the stronger by more than a billionth, and covers all that's needed.
@@ -72,12 +67,11 @@ fn Problem.best_addition(self, chosen: [Size], accessible: [Size]) -> Size? {
 
 // Each change covers more, or as much with fewer or stronger sites, so the changes come to an end.
 // Only a search that was cut short leaves a site to drop, and so room to add another.
-fn Problem.strengthened(self, start: [Size]) -> List<Size> {
-  proved require @permits(start)
+fn Problem.refined(self, start: [Size], accessible: [Size]) -> List<Size> {
+  proved require @permits(start) and @are_accessible(accessible)
   claim @permits(result) and @is_as_good(result, start) and @has_no_gap(result)
   claim every site in result { is_strongest(site, result, @sites, @weights) }
 
-  accessible = @accessible()
   var chosen = copy start
   loop {
     before = copy chosen

@@ -1,4 +1,4 @@
-// What the swaps have to keep true of the choice that the search found.
+// What has to stay true of the search's choice while it's refined.
 part of cover
 
 spec fn Problem.permits(self, chosen: [Size]) -> Bool { is_permitted(chosen, @sites, @allowed) }
@@ -11,11 +11,4 @@ spec fn Problem.has_no_gap(self, chosen: [Size]) -> Bool {
   chosen.size >= @allowed or every at, site in @sites {
     if site.is_accessible { adds_nothing(at, chosen, @sites, @weights) }
   }
-}
-
-spec fn Problem.are_accessible(self, listed: [Size]) -> Bool {
-  (every site in listed { site < @sites.size and @sites[site].is_accessible })
-    and every at, site in @sites {
-      if site.is_accessible { listed.has(at) }
-    }
 }
