@@ -4,8 +4,8 @@ import io
 import ./amount { Amount }
 import ./estuary { Estuary }
 import ./percent { Percent }
-import ./problems
 import ./reader
+import ./refusals
 import ./report
 import ./scheme { Budget }
 import ./survey { Policy }
@@ -75,25 +75,15 @@ Sampling is cli.Cli {
   max as "--max N", share as "--share PERCENT", detection as "--detection LEVEL"
 }
 
-fn load(file: cli.FileOrDash) -> Estuary {
-  text = io.reader_or_stdin(file.path()).read_all().into_text()
-    else fail problems.Refused { messages: ["the file isn't UTF-8 text"] }
-  problems.read_estuary(text)
+fn read_text(file: cli.FileOrDash) -> Text {
+  io.reader_or_stdin(file.path()).read_all().into_text()
+    else fail refusals.Refused { messages: ["the file isn't UTF-8 text"] }
 }
 
-// Without this, a file that's missing its beds or its sources would be reported as having nothing
-// to worry about.
+fn load(file: cli.FileOrDash) -> Estuary { refusals.read_estuary(read_text(file)) }
+
 fn load_complete(file: cli.FileOrDash) -> Estuary {
-  loaded = load(file)
-  if loaded.layout.beds.is_empty() {
-    fail problems.Refused { messages: ["the file has no bed line"] }
-  }
-
-  if loaded.layout.sources.is_empty() {
-    fail problems.Refused { messages: ["the file has no source line"] }
-  }
-
-  loaded
+  refusals.read_complete_estuary(read_text(file))
 }
 
 fn run(command: Command) -> Text {
@@ -106,7 +96,7 @@ fn run(command: Command) -> Text {
     }
     :reductions(file, target) => {
       loaded = load_complete(file)
-      report.reductions(loaded, Amount(target.limit)) catch e { fail problems.refuse_limit(e) }
+      report.reductions(loaded, Amount(target.limit)) catch e { fail refusals.refuse_limit(e) }
     }
     :measures(file, options) =>
       report.measures(load_complete(file), Amount(options.limit), options.budget?.ceiling)
@@ -119,7 +109,7 @@ fn main() -> u8 {
   command = cli.read<Command>("estuary") catch e { return cli.report(e) }
   output = run(command) catch failure {
     match failure {
-      problems.Refused(refused) => {
+      refusals.Refused(refused) => {
         for message in refused.messages { complain(message) }
         return 1
       }

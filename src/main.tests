@@ -552,7 +552,7 @@ test "the printed cuts meet the limit when they're made in the file" with scenar
   with_tool(() => {
     advice = run_command("reductions heron --limit {limit}").stdout.lines()
     var cut_file = heron.utf8_lossy()
-    for source in problems.read_estuary(cut_file).layout.sources {
+    for source in refusals.read_estuary(cut_file).layout.sources {
       row = advice.first_where(line => line.starts_with(source.name)) else panic("it has a row")
       cut = row.words().last()?.trim_suffix("%").to_float() else panic("it ends with a cut")
       written = cut_file.lines()
@@ -1182,7 +1182,7 @@ test "a damaged file is solved or refused, without a panic" (position: u16, new_
   var input = copy heron
   index = Int(position) % input.size
   if new_byte is some(byte) { input[index] = byte } else { input.truncate(index) }
-  damaged = problems.read_estuary(input.utf8_lossy()) catch refusal {
+  damaged = refusals.read_estuary(input.utf8_lossy()) catch refusal {
     expect not refusal.messages.is_empty()
     return
   }

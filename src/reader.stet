@@ -9,7 +9,7 @@ const sea_name = "sea"
 
 type Keyword = estuary | reach | link | river | source | bed | station | measure
 
-// The file lacks a kind of line that every file needs.
+// The file lacks a kind of line that's needed.
 pub data Missing { keyword: Text }
 
 // Reads a field such as `2/9`, or `2` if the weather makes no difference.
@@ -240,4 +240,11 @@ pub fn read_layout(text: Str) -> Layout {
   for (keyword, statement) in take statements { reader.add(keyword, statement) }
   if reader.layout.reaches.is_empty() { fail Missing { keyword: "reach" } }
   reader.layout
+}
+
+// Without this, a file that's missing its beds or its sources would be reported as having nothing
+// to worry about.
+pub fn check_complete(layout: Layout) {
+  if layout.beds.is_empty() { fail Missing { keyword: "bed" } }
+  if layout.sources.is_empty() { fail Missing { keyword: "source" } }
 }

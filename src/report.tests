@@ -5,8 +5,8 @@ import ./helpers { level_file, random_file }
 import ./layout { Flow, Link, Place, Station }
 import ./measure_model { cut_of }
 import ./obstacles { Unattainable }
-import ./problems
 import ./reader
+import ./refusals
 import ./weather { ByWeather }
 
 // The words of each row in the table whose heading begins so, or no rows if there's no such table.
@@ -47,7 +47,7 @@ fn each_alone(layout: Layout, weather: Weather, reach: Size) -> List<F64> {
 }
 
 test "every reach is printed with its own salinity and runoff" (seed: u32) {
-  drawn = problems.read_estuary(random_file(seed))
+  drawn = refusals.read_estuary(random_file(seed))
   rows = rows_under("Reach", reaches(drawn))
   expect rows.map(row => row[0]) == drawn.layout.reaches.map(reach => reach.name)
   for at, row in rows {
@@ -59,7 +59,7 @@ test "every reach is printed with its own salinity and runoff" (seed: u32) {
 }
 
 test "every bed is listed once, in order, with the runoff of its own reach" (seed: u32) {
-  drawn = problems.read_estuary(random_file(seed))
+  drawn = refusals.read_estuary(random_file(seed))
   rows = rows_under("Rank", beds(drawn))
   expect rows.map(row => row[1]).sorted() == drawn.layout.beds.map(bed => bed.name)
   expect rows.map(row => -max(value_of(row[2]), value_of(row[3]))).is_sorted()
@@ -75,7 +75,7 @@ test "each source is printed with its own part and share, and the shares total 1
   seed: u32,
   weather: Weather,
 ) {
-  drawn = problems.read_estuary(random_file(seed))
+  drawn = refusals.read_estuary(random_file(seed))
   text = beds(drawn)
   column = if weather is :dry { 1 } else { 3 }
   for bed in drawn.layout.beds {
@@ -144,7 +144,7 @@ fn drawn_policy(seed: u32) -> Policy {
 }
 
 test "the main sources are printed largest first, with their shares at all the beds" (seed: u32) {
-  drawn = problems.read_estuary(random_file(seed))
+  drawn = refusals.read_estuary(random_file(seed))
   model = StationModel { layout: drawn.layout, policy: drawn_policy(seed) }
   rows = rows_under("Main source", stations(drawn, model.policy, 1))
   expect rows.map(row => Int(position(row[0]))).sorted()
@@ -209,7 +209,7 @@ test "the printed stations are the best that are allowed, and cover what's said"
   seed: u32,
   visits: Visits,
 ) {
-  drawn = problems.read_estuary(random_file(seed))
+  drawn = refusals.read_estuary(random_file(seed))
   model = StationModel { layout: drawn.layout, policy: drawn_policy(seed) }
   covered = model.covered()
   text = stations(drawn, model.policy, visits)
@@ -313,7 +313,7 @@ test "of separate coves the dirtiest are visited, however far apart their loads 
   }
 
   policy = Policy { main_share: 10, detection_limit: Amount(0.0) }
-  text = stations(problems.read_estuary(file), policy, visits)
+  text = stations(refusals.read_estuary(file), policy, visits)
   largest_first = loads.sorted_by(load => -load)
   expect rows_under("Station", text).map(row => loads[position(row[0])]) == largest_first[..visits]
   expect rows_under("Main source", text).map(row => loads[position(row[0])]) == largest_first
@@ -334,7 +334,7 @@ test "a cove is worth what reaches its beds in the weather in which its source i
   }
 
   policy = Policy { main_share: 10, detection_limit: Amount(40.0) }
-  text = stations(problems.read_estuary(file), policy, visits)
+  text = stations(refusals.read_estuary(file), policy, visits)
   expect rows_under("Station", text).map(row => worths[position(row[0])])
     == worths.filter(value => value > 0).sorted_by(value => -value).first_items(visits)
 }
@@ -342,7 +342,7 @@ test "a cove is worth what reaches its beds in the weather in which its source i
 type Level = Int where 1 <= it <= 1000
 
 test "beds that are equally exposed keep their order" (seed: u32, level: Level) {
-  drawn = problems.read_estuary(level_file(seed, level))
+  drawn = refusals.read_estuary(level_file(seed, level))
   expect rows_under("Rank", beds(drawn)).map(row => row[1])
     == drawn.layout.beds.map(bed => bed.name)
 }
@@ -351,7 +351,7 @@ test "a level that's exactly on a limit is detected and needs no cut, unlike one
   seed: u32,
   level: Level,
 ) {
-  drawn = problems.read_estuary(level_file(seed, level))
+  drawn = refusals.read_estuary(level_file(seed, level))
   policy = Policy { main_share: 10, detection_limit: Amount(F64(level)) }
   expect Survey(drawn, policy).sites.all(site => site.items == [0, 1])
   expect reductions(drawn, Amount(F64(level))).contains("No reductions")
@@ -387,7 +387,7 @@ test "with the printed cuts made and the estuary solved again, every bed is with
   limit: u8,
   is_targeted: Bool,
 ) {
-  check_printed_cuts(problems.read_estuary(random_file(seed)), limit, is_targeted)
+  check_printed_cuts(refusals.read_estuary(random_file(seed)), limit, is_targeted)
 }
 
 // The generated estuary, in which the sources that are marked say that they aren't controllable.
@@ -398,7 +398,7 @@ fn with_wildlife(seed: u32, is_wild: [Bool; 6]) -> Estuary {
       file.replace("source s{at} ", "source s{at} controllable={if wild { "no" } else { "yes" }} ")
   }
 
-  problems.read_estuary(file)
+  refusals.read_estuary(file)
 }
 
 test "wildlife is never cut, and a limit is refused for just the beds that it fouls alone" (
@@ -434,7 +434,7 @@ test "wildlife is never cut, and a limit is refused for just the beds that it fo
 fn refused_levels(drawn: Estuary, limit: F64) -> Map<Text, Text> {
   var levels = Map<Text, Text>()
   _ = reductions(drawn, Amount(limit)) catch unmet {
-    for message in problems.refuse_limit(unmet).messages {
+    for message in refusals.refuse_limit(unmet).messages {
       words = message.words().list()
       levels["{words[5]} {words[12]}"] = words[words.size - 4]
     }
@@ -484,7 +484,7 @@ test "each level in a refusal is the least that's met there, and the highest is 
 
 test "saying that every source is controllable changes no reduction" (seed: u32, limit: u8) {
   expect reductions(with_wildlife(seed, [false; 6]), Amount(F64(limit)))
-    == reductions(problems.read_estuary(random_file(seed)), Amount(F64(limit)))
+    == reductions(refusals.read_estuary(random_file(seed)), Amount(F64(limit)))
 }
 
 test "no other report depends on which sources are controllable" (
@@ -492,7 +492,7 @@ test "no other report depends on which sources are controllable" (
   is_wild: [Bool; 6],
   limit: u8,
 ) {
-  (plain, marked) = (problems.read_estuary(random_file(seed)), with_wildlife(seed, is_wild))
+  (plain, marked) = (refusals.read_estuary(random_file(seed)), with_wildlife(seed, is_wild))
   expect reaches(marked) == reaches(plain) and beds(marked) == beds(plain)
   expect stations(marked, drawn_policy(seed), 2) == stations(plain, drawn_policy(seed), 2)
   expect measures(marked, Amount(F64(limit)), 50) == measures(plain, Amount(F64(limit)), 50)
@@ -532,7 +532,7 @@ test "the measures are printed once each, in order, with their true cost and cut
   limit: u8,
   budget: u8,
 ) {
-  drawn = problems.read_estuary(random_file(seed))
+  drawn = refusals.read_estuary(random_file(seed))
   text = measures(drawn, Amount(F64(limit)), Budget(budget))
   (offered, chosen) = (drawn.layout.measures, printed_choice(text, drawn.layout))
   taken = offered.filter(measure => chosen[position(measure.name)])
@@ -557,7 +557,7 @@ test "with the printed measures done and the estuary solved again, each bed is a
   limit: u8,
   budget: u8,
 ) {
-  drawn = problems.read_estuary(random_file(seed))
+  drawn = refusals.read_estuary(random_file(seed))
   text = measures(drawn, Amount(F64(limit)), Budget(budget))
   chosen = printed_choice(text, drawn.layout)
   stages = [chosen.map(_ => false), chosen, chosen.map(_ => true)].map(
@@ -615,7 +615,7 @@ test "no report overflows on the most extreme numbers that a file can hold" (see
   drawn = Estuary(layout)
   for edit source in layout.sources { source.is_controllable = rng.below(3) > 0 }
   with_wild = reductions(Estuary(layout), extreme(edit rng)) catch Unattainable(unmet) {
-    problems.refuse_limit(unmet).messages.join("\n")
+    refusals.refuse_limit(unmet).messages.join("\n")
   }
 
   text = reaches(drawn)
@@ -631,14 +631,14 @@ test "no report overflows on the most extreme numbers that a file can hold" (see
 const heron: [u8] = embed "../examples/heron.estuary"
 
 test "a search for stations that was cut short says so" {
-  sound = problems.read_estuary(heron.utf8_lossy())
+  sound = refusals.read_estuary(heron.utf8_lossy())
   surveyed = Survey(sound, Policy { main_share: 10, detection_limit: Amount(0.0) })
   choice = Choice { sites: [0], is_best: each(true, false) }
   expect choice_text(choice, surveyed, sound.layout, 1).contains("cut short") == not choice.is_best
 }
 
 test "a search for measures that was cut short says so on the third line" {
-  sound = problems.read_estuary(heron.utf8_lossy())
+  sound = refusals.read_estuary(heron.utf8_lossy())
   (ranked, limit) = (exposure.ranked_beds(sound), Amount(230.0))
   problem = Problem { beds: ranked, limit, source_count: 5, measures: sound.layout.measures }
   text = proposal_text(funding.propose(problem, effort: 0), ranked, sound.layout, limit)
@@ -646,7 +646,7 @@ test "a search for measures that was cut short says so on the third line" {
 }
 
 test "cuts are only called the least if they were shown to be" {
-  sound = problems.read_estuary(heron.utf8_lossy())
+  sound = refusals.read_estuary(heron.utf8_lossy())
   cuts = List<Cut>.filled(sound.layout.sources.size, 100)
   plans = Plans { equal: cuts, targeted: cuts, is_least: each(true, false) }
   text = plans_text(plans, exposure.ranked_beds(sound), sound.layout.sources)

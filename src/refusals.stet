@@ -1,4 +1,4 @@
-// The messages for a file that's refused.
+// The messages for a file or a limit that's refused.
 import ./amount { Amount }
 import ./estuary { Estuary, Imbalance, Isolation, Refusal }
 import ./layout { Flow }
@@ -15,6 +15,8 @@ fn flow_text(units: i128) -> Text {
   one: Flow = 1
   "{size / one.units}.{Int(size % one.units).zero_pad(Flow.places)}".without_trailing_zeros()
 }
+
+fn describe_missing(missing: Missing) -> Text { "the file has no {missing.keyword} line" }
 
 fn describe_imbalance(imbalance: Imbalance) -> Text {
   direction = if imbalance.surplus > 0 { "enters than leaves" } else { "leaves than enters" }
@@ -38,16 +40,26 @@ pub fn refuse_limit(unmet: Unattainable) -> Refused {
 }
 
 pub fn read_estuary(text: Str) -> Estuary {
-  Estuary(reader.read_layout(text)) catch problem {
-    messages: List<Text> = match problem {
+  Estuary(reader.read_layout(text)) catch failure {
+    messages: List<Text> = match failure {
       Mistake(mistake) => ["line {mistake.line}: {mistake.message}"]
-      Missing(missing) => ["the file has no {missing.keyword} line"]
+      Missing(missing) => [describe_missing(missing)]
       Refusal(:unbalanced(imbalances)) => imbalances.map(describe_imbalance)
       Refusal(:cut_off(isolations)) => isolations.map(describe_isolation)
     }
 
     fail Refused { messages }
   }
+}
+
+// The same, for the reports that need beds and sources.
+pub fn read_complete_estuary(text: Str) -> Estuary {
+  loaded = read_estuary(text)
+  reader.check_complete(loaded.layout) catch missing {
+    fail Refused { messages: [describe_missing(missing)] }
+  }
+
+  loaded
 }
 
 expect [i128(1), -500_000_000, 10_000_000_000, 18_000_000_000_000_000_000].map(flow_text).join(" ")
