@@ -24,54 +24,61 @@ import ./survey { Policy }
 // each bed's levels now and after, and whether more budget would help a bed that stays above. With
 // over 20 measures or 50 beds the search may be cut short, and the report then says so.
 type Command =
-  | reaches(file: cli.FileOrDash)             // show the salinity and runoff in each reach
-  | beds(file: cli.FileOrDash)                // rank the beds, and show each source's share at each
-  | stations(file: cli.FileOrDash, Sampling)  // pick stations that cover the main sources
-  | reductions(file: cli.FileOrDash, Target)  // find the cuts in load that meet a limit
-  | measures(file: cli.FileOrDash, Funding)   // pick measures to bring the most beds within a limit
+  // show the salinity and runoff in each reach
+  | reaches(file: cli.FileOrDash)
+  // rank the beds, and show each source's share at each
+  | beds(file: cli.FileOrDash)
+  // pick stations that cover the main sources
+  | stations(file: cli.FileOrDash, StationOptions)
+  // find the cuts in load that meet a limit
+  | reductions(file: cli.FileOrDash, ReductionOptions)
+  // pick measures to bring the most beds within a limit
+  | measures(file: cli.FileOrDash, MeasureOptions)
 
 type Share = Percent where 0 < it <= 100, "must be above 0, and at most 100"
 type Concentration = F64 where it >= 0.0, "can't be negative"
 
-data Sampling {
+data StationOptions {
   max: Size,                       // the most stations that the lab can visit
   share: Share = 10,               // the share of a place's runoff that makes a source a main one
   detection: Concentration = 1.0,  // the least that a source must add to a sample, per 100 mL
 }
 
-data Target {
+data ReductionOptions {
   limit: Concentration,  // the most runoff that a bed may have, per 100 mL
 }
 
-data Funding {
-  limit: Concentration,  // the most runoff that a bed may have, per 100 mL
-  budget: Funds?,        // the most that the measures may cost, with no ceiling if it's left out
+data MeasureOptions {
+  limit: Concentration,     // the most runoff that a bed may have, per 100 mL
+  budget: BudgetArgument?,  // the most that the measures may cost, with no ceiling if it's left out
 }
 
-// A budget is written as a cost is, but can be of any size.
-type Funds { ceiling: Budget }
+// A Budget as it's given on the command line. It's written as a cost is, but can be of any size.
+type BudgetArgument { ceiling: Budget }
 
-Funds is Shown {
+BudgetArgument is Shown {
   fn text(self) -> Text { "{@ceiling}" }
 }
 
-Funds is FromText {
+BudgetArgument is FromText {
   misfit = "must be a whole number, 0 or more"
 
-  fn read(text: Str) -> Funds? {
-    if reader.parse_whole(text) is some(whole) { return Funds { ceiling: try Budget.of(whole) } }
+  fn read(text: Str) -> BudgetArgument? {
+    if reader.parse_whole(text) is some(whole) {
+      return BudgetArgument { ceiling: try Budget.of(whole) }
+    }
 
     // A total cost is an Int, so a larger budget affords just what the largest Int does.
     number = try text.to_float()
-    if number >= F64(Int.max_value()) { Funds { ceiling: Int.max_value() } } else { none }
+    if number >= F64(Int.max_value()) { BudgetArgument { ceiling: Int.max_value() } } else { none }
   }
 }
 
 Command is cli.Cli
-Target is cli.Cli { limit as "--limit LEVEL" }
-Funding is cli.Cli { limit as "--limit LEVEL", budget as "--budget N" }
+ReductionOptions is cli.Cli { limit as "--limit LEVEL" }
+MeasureOptions is cli.Cli { limit as "--limit LEVEL", budget as "--budget N" }
 
-Sampling is cli.Cli {
+StationOptions is cli.Cli {
   max as "--max N", share as "--share PERCENT", detection as "--detection LEVEL"
 }
 
@@ -94,9 +101,9 @@ fn run(command: Command) -> Text {
       policy = Policy { main_share: options.share, detection_limit: Amount(options.detection) }
       report.stations(load_complete(file), policy, options.max)
     }
-    :reductions(file, target) => {
+    :reductions(file, options) => {
       loaded = load_complete(file)
-      report.reductions(loaded, Amount(target.limit)) catch e { fail refusals.refuse_limit(e) }
+      report.reductions(loaded, Amount(options.limit)) catch e { fail refusals.refuse_limit(e) }
     }
     :measures(file, options) =>
       report.measures(load_complete(file), Amount(options.limit), options.budget?.ceiling)

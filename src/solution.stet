@@ -45,7 +45,7 @@ fn runoff_solver(layout: Layout, weather: Weather) -> Solver {
   network.solver()
 }
 
-fn loads_of(sources: [Source], weather: Weather, reach_count: Size) -> List<Amount> {
+fn loads_by_reach(sources: [Source], weather: Weather, reach_count: Size) -> List<Amount> {
   var loads = List.filled(reach_count, zero)
   for source in sources {
     per_second = source.load.during(weather).over(seconds_per_day)
@@ -57,7 +57,8 @@ fn loads_of(sources: [Source], weather: Weather, reach_count: Size) -> List<Amou
 
 // The concentration that some sources cause in each reach.
 fn runoff_from(layout: Layout, sources: [Source], weather: Weather) -> List<Amount> {
-  runoff_solver(layout, weather).concentrations(loads_of(sources, weather, layout.reaches.size))
+  runoff_solver(layout, weather)
+    .concentrations(loads_by_reach(sources, weather, layout.reaches.size))
 }
 
 // The concentration of all the runoff together, in each reach.
@@ -97,7 +98,7 @@ fn parts_at(layout: Layout, weather: Weather, reaches: [Size]) -> List<List<Amou
         and every done, part in found[place] { is_part(part, layout, weather, done, reach) }
     }
 
-    loads = loads_of(layout.sources[source..source + 1], weather, layout.reaches.size)
+    loads = loads_by_reach(layout.sources[source..source + 1], weather, layout.reaches.size)
     levels = solver.concentrations(loads)
     prove runoff_from(layout, layout.sources[source..source + 1], weather) returns _
     for place, reach in reaches { found[place].push(levels[reach]) }
