@@ -1,78 +1,15 @@
 // These tests run the real main on a simulated machine.
 import server/scenarios { CommandResult, run_command, start_command }
+import ./samples { cove, dead_end, fork, geese, heron, wildfowl }
 
-const heron: [u8] = embed "../examples/heron.estuary"
-
-// Small enough to work by hand. Head holds Farm's runoff at 100 in dry weather and 400 in wet, and
-// Side's clean water halves that in Mouth, where Drain adds 100 in wet weather.
-const fork = """
-  estuary salinity=30 decay=0
-  reach Head volume=1000
-  reach Side volume=1000
-  reach Mouth volume=1000
-  river Avon reach=Head flow=1
-  river Brook reach=Side flow=1
-  link Head Mouth flow=1 mixing=0
-  link Side Mouth flow=1 mixing=0
-  link Mouth sea flow=2 mixing=0
-  source Farm reach=Head load=864e8/3456e8
-  source Drain reach=Mouth load=0/1728e8
-  bed Clean reach=Side
-  bed Outer reach=Mouth
-  bed Inner reach=Head
-  station Weir reach=Head access=yes
-  station Buoy reach=Mouth access=no
-  """
-
-// Nothing decays, so the dead end holds just what Pool does, which is exactly 100.
-const dead_end = """
-  estuary salinity=30 decay=0
-  reach Pool volume=1000
-  reach Cove volume=1000
-  link Cove Pool flow=0 mixing=2
-  link Pool sea flow=0 mixing=1
-  source Farm reach=Pool load=864e8
-  bed Inner reach=Cove
-  bed Outer reach=Pool
-  station Slip reach=Cove access=yes
-  """
-
-// Cove holds exactly 100.
-const cove = """
-  estuary salinity=30 decay=0
-  reach Cove volume=1000
-  link Cove sea flow=1 mixing=9
-  source Farm reach=Cove load=8.64e11 flow=1
-  bed Flats reach=Cove
-  """
-
-// Flats gets exactly 10 from Geese and 40 from Outfall.
-const geese = """
-  estuary salinity=34 decay=0
-  reach Creek volume=1000
-  reach Bay volume=5000
-  link Creek Bay flow=0 mixing=1
-  link Bay sea flow=0 mixing=1
-  source Geese reach=Creek load=432e7 controllable=no
-  source Outfall reach=Bay load=3456e7
-  bed Flats reach=Creek
-  """
-
-// Outfall brings 222 to Quay, and 0.000155 to Bridge.
-const upriver = """
-  estuary salinity=34 decay=1
-  reach Head volume=5e7
-  reach Mid volume=5e7
-  reach Mouth volume=1e6
-  river R reach=Head flow=20
-  link Head Mid flow=20 mixing=0.5
-  link Mid Mouth flow=20 mixing=0.5
-  link Mouth sea flow=20 mixing=20
-  source Outfall reach=Mouth load=1e13
-  bed Flats reach=Mouth
-  station Bridge reach=Head access=yes
-  station Quay reach=Mouth access=yes
-  """
+// Every command, with the options that it needs.
+const commands: List<Text> = [
+  "reaches",
+  "beds",
+  "stations --max 1",
+  "reductions --limit 1",
+  "measures --limit 1",
+]
 
 fn with_tool(scene: fn()) {
   scenarios.run(main, autostart: false, files: [("heron", heron), ("fork", fork.bytes)], scene)
@@ -141,6 +78,22 @@ test "a bed has no shares in weather that brings it no runoff" with scenarios {
       .contains("Farm                0      -  400.00  100.00%")
   })
 }
+
+// Outfall brings 222 to Quay, and 0.000155 to Bridge.
+const upriver = """
+  estuary salinity=34 decay=1
+  reach Head volume=5e7
+  reach Mid volume=5e7
+  reach Mouth volume=1e6
+  river R reach=Head flow=20
+  link Head Mid flow=20 mixing=0.5
+  link Mid Mouth flow=20 mixing=0.5
+  link Mouth sea flow=20 mixing=20
+  source Outfall reach=Mouth load=1e13
+  bed Flats reach=Mouth
+  station Bridge reach=Head access=yes
+  station Quay reach=Mouth access=yes
+  """
 
 test "stations passes over one that's inaccessible, and says what that leaves out" with scenarios {
   with_tool(() => {
@@ -241,7 +194,7 @@ test "a station only covers a source in weather in which it's a main one" with s
 
 test "a visit goes to the source that brings more, however much a third one brings" with scenarios {
   // The three coves hold 1,000,000, 0.5 and 40.
-  coves = """
+  uneven_coves = """
     estuary salinity=30 decay=0
     reach A volume=1000
     reach B volume=1000
@@ -261,7 +214,7 @@ test "a visit goes to the source that brings more, however much a third one brin
     """
 
   with_tool(() => {
-    expect run_command("stations - --max 2 --detection 0", input: coves).stdout.ends_with("""
+    expect run_command("stations - --max 2 --detection 0", input: uneven_coves).stdout.ends_with("""
       Outfall                100.00%  Pipe
       Farm                     0.00%  Ford
       Gulls                    0.00%  NOT COVERED: needs more stations
@@ -343,7 +296,7 @@ test "with too few visits, a source's other weather can outweigh another source"
 }
 
 test "cover is worth only its own weather's runoff, and each gap has its reason" with scenarios {
-  coves = """
+  farm_and_drain = """
     estuary salinity=34 decay=0
     reach East volume=1000
     reach West volume=1000
@@ -358,7 +311,7 @@ test "cover is worth only its own weather's runoff, and each gap has its reason"
     """
 
   with_tool(() => {
-    expect run_command("stations - --max 1 --detection 30", input: coves) == printed("""
+    expect run_command("stations - --max 1 --detection 30", input: farm_and_drain) == printed("""
       Chose 1 station of at most 1
 
       Station  Reach  Covers
@@ -452,7 +405,7 @@ test "small farms that together bring most of a bed's runoff are pointed out" wi
 }
 
 test "a source that's only main in wet weather counts among the others in dry" with scenarios {
-  coves = """
+  small_sources = """
     estuary salinity=34 decay=0
     reach East volume=1000
     reach West volume=1000
@@ -470,7 +423,7 @@ test "a source that's only main in wet weather counts among the others in dry" w
     """
 
   with_tool(() => {
-    expect run_command("stations - --max 2", input: coves) == printed("""
+    expect run_command("stations - --max 2", input: small_sources) == printed("""
       Chose 2 stations of at most 2
 
       Station  Reach  Covers
@@ -571,7 +524,6 @@ test "the printed cuts meet the limit when they're made in the file" with scenar
 }
 
 test "the others make up for wildfowl that can't be cut" with scenarios {
-  wildfowl = `source Wildfowl reach="Mill Creek" load=4e11/6e11 controllable=no`
   with_tool(() => {
     expect run_command("reductions - --limit 230", input: "{heron.utf8_lossy()}{wildfowl}")
       == printed("""
@@ -673,7 +625,6 @@ test "a limit that no cuts can meet is refused, naming each bed and weather" wit
 }
 
 test "the level in a refusal can be given as the limit" with scenarios {
-  wildfowl = `source Wildfowl reach="Mill Creek" load=4e11/6e11 controllable=no`
   input = "{heron.utf8_lossy()}{wildfowl}"
   with_tool(() => {
     expect run_command("reductions - --limit 120.74", input: input) == refused([
@@ -912,8 +863,7 @@ test "a budget that isn't a whole number, 0 or more, exits with 2" with scenario
 }
 
 test "every command refuses a bad measure at its line" with scenarios {
-  command =
-    each("reaches", "beds", "stations --max 1", "reductions --limit 1", "measures --limit 14")
+  command = each(commands)
   with_tool(() => {
     expect run_command("{command} -", input: "{cove}\nmeasure Fence source=Piggery cut=50 cost=10")
       == refused([`line 6: there's no source "Piggery"`])
@@ -959,8 +909,7 @@ test "the other commands ignore measures" with scenarios {
 }
 
 test "every command refuses a bad value for controllable at its line" with scenarios {
-  command =
-    each("reaches", "beds", "stations --max 1", "reductions --limit 1", "measures --limit 14")
+  command = each(commands)
   with_tool(() => {
     expect run_command("{command} -", input: geese.replace("=no", "=no/yes"))
       == refused(["line 6: controllable=no/yes should be yes or no"])
@@ -1032,19 +981,33 @@ test "every reach that doesn't balance is refused by name" with scenarios {
   })
 }
 
-test "other files that are refused" with scenarios {
+test "a reach that's cut off from the sea is refused by name, in each weather" with scenarios {
   with_tool(() => {
     expect run_command("reaches -", input: "{fork}\nreach Pond volume=1") == refused([
       `reach "Pond" has no flow or mixing that leads to the sea in dry weather`,
       `reach "Pond" has no flow or mixing that leads to the sea in wet weather`,
     ])
+  })
+}
 
+test "a mistake in a line is refused with the line's number" with scenarios {
+  with_tool(() => {
     expect run_command("reaches -", input: "{fork}\nbed A reach=B")
       == refused([`line 17: there's no reach "B"`])
+  })
+}
+
+test "a file that isn't UTF-8 is refused" with scenarios {
+  with_tool(() => {
+    expect run_command("reaches -", input: [0xff]) == refused(["the file isn't UTF-8 text"])
+  })
+}
+
+test "a file that lacks a kind of line is told which" with scenarios {
+  with_tool(() => {
     expect run_command("beds -", input: fork.replace("bed ", "# "))
       == refused(["the file has no bed line"])
     expect run_command("reaches -") == refused(["the file has no estuary line"])
-    expect run_command("reaches -", input: [0xff]) == refused(["the file isn't UTF-8 text"])
   })
 }
 
@@ -1067,8 +1030,7 @@ test "a file with no sources doesn't get a clean bill" with scenarios {
 test "whichever kinds of line are lost, the beds are only reported on if there are sources too"
     with scenarios {
   lost = ["bed", "source", "station"].filter(_ => each(false, true))
-  command =
-    each("reaches", "beds", "stations --max 1", "reductions --limit 1", "measures --limit 1")
+  command = each(commands)
   input = fork.lines().filter(line => not lost.any(kind => line.starts_with(kind))).join("\n")
   with_tool(() => {
     answer = run_command("{command} -", input: input)

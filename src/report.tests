@@ -7,6 +7,7 @@ import ./measure_model { cut_of }
 import ./obstacles { Unattainable }
 import ./reader
 import ./refusals
+import ./samples { heron }
 import ./weather { ByWeather }
 
 // The words of each row in the table whose heading begins so, or no rows if there's no such table.
@@ -627,8 +628,6 @@ test "no report overflows on the most extreme numbers that a file can hold" (see
   expect not text.lower_ascii().contains("nan") and not text.lower_ascii().contains("inf")
   expect text.words().all(word => word == "-" or not word.starts_with("-"))
 }
-
-const heron: [u8] = embed "../examples/heron.estuary"
 
 test "a search for stations that was cut short says so" {
   sound = refusals.read_estuary(heron.utf8_lossy())
