@@ -1,6 +1,11 @@
 import big { Integer }
 import random { Rng }
 import ./amount { Amount }
+import ./estuary { Estuary }
+import ./layout { Layout }
+import ./refusals
+import ./solution
+import ./weather { Weather }
 
 // Whether two results agree to nine digits.
 pub fn is_close(a: F64, b: F64) -> Bool { (a - b).abs() <= 1e-9 * max(a.abs(), b.abs()) }
@@ -106,4 +111,22 @@ pub fn level_file(seed: u32, level: Int) -> Text {
   }
 
   text
+}
+
+// The generated estuary, in which the sources that are marked say that they aren't controllable.
+pub fn with_wildlife(seed: u32, is_wild: [Bool; 6]) -> Estuary {
+  var file = random_file(seed)
+  for at, wild in is_wild {
+    file =
+      file.replace("source s{at} ", "source s{at} controllable={if wild { "no" } else { "yes" }} ")
+  }
+
+  refusals.read_estuary(file)
+}
+
+// What each source would cause in a reach if it were the file's only one.
+pub fn each_alone(layout: Layout, weather: Weather, reach: Size) -> List<F64> {
+  layout.sources.map(source => {
+    solution.runoff(Estuary(Layout { ..layout, sources: [source] }), weather)[reach].value
+  })
 }

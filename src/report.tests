@@ -1,51 +1,16 @@
 // These tests read the printed reports of generated estuaries, since the proofs stop before the
 // text.
 import random
-import ./helpers { level_file, random_file }
+import ./helpers { each_alone, level_file, random_file, with_wildlife }
 import ./layout { Flow, Link, Place, Station }
 import ./measure_model { cut_of }
 import ./obstacles { Unattainable }
+import ./read_back { hundredths, position, rows_under, shows, value_of }
 import ./reader
 import ./refusals
 import ./samples { heron }
+import ./station_model { StationModel, drawn_policy, entry_for, watched_by, worth }
 import ./weather { ByWeather }
-
-// The words of each row in the table whose heading begins so, or no rows if there's no such table.
-fn rows_under(heading: Str, text: Str) -> List<List<Text>> {
-  lines = text.lines()
-  start = lines.find_where(line => line.starts_with(heading)) else return []
-  var rows = List<List<Text>>()
-  for line in lines[start + 1..] {
-    if line.is_empty() { break }
-    rows.push(line.words().map(word => "{word}"))
-  }
-
-  rows
-}
-
-// The 3 in a name such as b3.
-fn position(name: Str) -> Size {
-  name[1..].to_int() else panic("generated names are numbered")
-}
-
-fn value_of(cell: Str) -> F64 {
-  cell.trim_suffix("%").to_float() else panic("it's a finite number")
-}
-
-fn hundredths(cell: Str) -> Int { Int((value_of(cell) * 100.0).round()) }
-
-// Whether a cell is the value, rounded to the digits that are shown.
-fn shows(cell: Str, value: F64) -> Bool {
-  last_digit = if cell == "0" or cell.has('e') { value / 100.0 } else { 0.01 }
-  not cell.starts_with("-") and (value_of(cell) - value).abs() <= last_digit * 0.5001
-}
-
-// What each source would cause in a reach if it were the file's only one.
-fn each_alone(layout: Layout, weather: Weather, reach: Size) -> List<F64> {
-  layout.sources.map(source => {
-    solution.runoff(Estuary(Layout { ..layout, sources: [source] }), weather)[reach].value
-  })
-}
 
 test "every reach is printed with its own salinity and runoff" (seed: u32) {
   drawn = refusals.read_estuary(random_file(seed))
@@ -98,50 +63,6 @@ test "each source is printed with its own part and share, and the shares total 1
       expect (value_of(row[column + 1]) - 100.0 * part / parts.sum()).abs() < 0.01 + 1e-9
     }
   }
-}
-
-// A plain model of README.md's rules for stations. Only the rounding of shares is the real code's.
-type StationModel { layout: Layout, policy: Policy }
-
-fn StationModel.prominent(self, reach: Size, least: F64) -> List<(Int, Weather)> {
-  var found = List<(Int, Weather)>()
-  for weather in Weather.all {
-    parts = each_alone(@layout, weather, reach)
-    shares = exposure.shares(parts.map(part => Amount(part))) else continue
-    for source, part in parts {
-      if shares[source] >= @policy.main_share and part * 1.000000001 >= least {
-        found.push((source, weather))
-      }
-    }
-  }
-
-  found
-}
-
-fn StationModel.main(self) -> List<(Int, Weather)> {
-  @layout.beds.flat_map(bed => @prominent(bed.reach, 0.0))
-}
-
-// The sources that each station covers, and in which weather.
-fn StationModel.covered(self) -> List<List<(Int, Weather)>> {
-  main = @main()
-  @layout.stations.map(station => {
-    @prominent(station.reach, @policy.detection_limit.value).filter(pair => main.has(pair))
-  })
-}
-
-// What each source brings to all the beds.
-fn StationModel.brought(self) -> ByWeather<List<F64>> {
-  by_weather(weather => {
-    all_parts = @layout.beds.map(bed => each_alone(@layout, weather, bed.reach))
-    List.filled_by(@layout.sources.size, source => all_parts.sum(parts => parts[source]))
-  })
-}
-
-fn drawn_policy(seed: u32) -> Policy {
-  var rng = random.new(~seed)
-  main_share = Percent([1, 10, 30, 50, 100][rng.below(5)])
-  Policy { main_share, detection_limit: Amount([0.0, 1.0, 100.0][rng.below(3)]) }
 }
 
 test "the main sources are printed largest first, with their shares at all the beds" (seed: u32) {
@@ -281,27 +202,6 @@ test "no printed station could be swapped for a stronger one without losing cove
   }
 }
 
-fn entry_for(
-  pair: (Int, Weather),
-  chosen: [Size],
-  accessible: [Size],
-  covered: [List<(Int, Weather)>],
-) -> Text {
-  names = chosen.filter(at => covered[at].has(pair)).map(at => "t{at}")
-  if not names.is_empty() { return names.join(", ") }
-  if accessible.any(at => covered[at].has(pair)) { return "NOT COVERED: needs more stations" }
-  if covered.all(pairs => not pairs.has(pair)) { return "NOT COVERED: no station can pick it out" }
-  "NOT COVERED: only inaccessible stations can pick it out"
-}
-
-fn watched_by(chosen: [Size], covered: [List<(Int, Weather)>]) -> Set<(Int, Weather)> {
-  Set.of(chosen.flat_map(at => covered[at]))
-}
-
-fn worth(watched: Set<(Int, Weather)>, brought: ByWeather<List<F64>>) -> F64 {
-  watched.keys().sum(((source, weather)) => brought.during(weather)[source])
-}
-
 test "of separate coves the dirtiest are visited, however far apart their loads are" (
   powers: [u8; 5],
   visits: Visits,
@@ -389,17 +289,6 @@ test "with the printed cuts made and the estuary solved again, every bed is with
   is_targeted: Bool,
 ) {
   check_printed_cuts(refusals.read_estuary(random_file(seed)), limit, is_targeted)
-}
-
-// The generated estuary, in which the sources that are marked say that they aren't controllable.
-fn with_wildlife(seed: u32, is_wild: [Bool; 6]) -> Estuary {
-  var file = random_file(seed)
-  for at, wild in is_wild {
-    file =
-      file.replace("source s{at} ", "source s{at} controllable={if wild { "no" } else { "yes" }} ")
-  }
-
-  refusals.read_estuary(file)
 }
 
 test "wildlife is never cut, and a limit is refused for just the beds that it fouls alone" (
