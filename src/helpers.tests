@@ -94,6 +94,8 @@ pub fn random_file(seed: u32, may_be_cut_off: Bool = false) -> Text {
   text
 }
 
+pub type Level = Int where 1 <= it <= 1000
+
 // One source at the mouth of a maze of dead ends, in which nothing decays. Every reach holds
 // exactly `level`, though the solver's answers differ in their last digits. Each has a bed and a
 // station, numbered as it is.

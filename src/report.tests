@@ -1,75 +1,16 @@
-// These tests read the printed reports of generated estuaries, since the proofs stop before the
-// text.
+// The proofs stop before the text, so tests read it. These span several reports, or need this
+// module's private functions. Each report's own tests are in reports/.
 import random
-import ./helpers { each_alone, level_file, random_file, with_wildlife }
+import ./helpers { Level, level_file, random_file, with_wildlife }
 import ./layout { Flow, Link, Place }
 import ./obstacles { Unattainable }
-import ./read_back { hundredths, position, rows_under, shows, value_of }
 import ./reader
 import ./refusals
 import ./samples { heron }
 import ./station_model { drawn_policy }
-import ./weather { ByWeather }
 
-test "every reach is printed with its own salinity and runoff" (seed: u32) {
-  drawn = refusals.read_estuary(random_file(seed))
-  rows = rows_under("Reach", reaches(drawn))
-  expect rows.map(row => row[0]) == drawn.layout.reaches.map(reach => reach.name)
-  for at, row in rows {
-    for column, weather in Weather.all {
-      expect shows(row[1 + column], solution.salinities(drawn, weather)[at].value)
-      expect shows(row[3 + column], solution.runoff(drawn, weather)[at].value)
-    }
-  }
-}
-
-test "every bed is listed once, in order, with the runoff of its own reach" (seed: u32) {
-  drawn = refusals.read_estuary(random_file(seed))
-  rows = rows_under("Rank", beds(drawn))
-  expect rows.map(row => row[1]).sorted() == drawn.layout.beds.map(bed => bed.name)
-  expect rows.map(row => -max(value_of(row[2]), value_of(row[3]))).is_sorted()
-  for at, row in rows {
-    reach = drawn.layout.beds[position(row[1])].reach
-    expect row[0] == "{at + 1}"
-    expect shows(row[2], solution.runoff(drawn, :dry)[reach].value)
-    expect shows(row[3], solution.runoff(drawn, :wet)[reach].value)
-  }
-}
-
-test "each source is printed with its own part and share, and the shares total 100%" (
-  seed: u32,
-  weather: Weather,
-) {
-  drawn = refusals.read_estuary(random_file(seed))
-  text = beds(drawn)
-  column = if weather is :dry { 1 } else { 3 }
-  for bed in drawn.layout.beds {
-    rows = rows_under("Sources at {bed.name}", text)
-    parts = each_alone(drawn.layout, weather, bed.reach)
-    if parts.sum() == 0.0 {
-      expect rows.all(row => row[column] == "0" and row[column + 1] == "-")
-      continue
-    }
-
-    expect rows.sum(row => hundredths(row[column + 1])) == 10_000
-    for source, part in parts {
-      if part > 0.0 { expect rows.count(row => position(row[0]) == source) == 1 }
-    }
-
-    for row in rows {
-      part = parts[position(row[0])]
-      expect shows(row[column], part)
-      expect (value_of(row[column + 1]) - 100.0 * part / parts.sum()).abs() < 0.01 + 1e-9
-    }
-  }
-}
-
-type Level = Int where 1 <= it <= 1000
-
-test "beds that are equally exposed keep their order" (seed: u32, level: Level) {
-  drawn = refusals.read_estuary(level_file(seed, level))
-  expect rows_under("Rank", beds(drawn)).map(row => row[1])
-    == drawn.layout.beds.map(bed => bed.name)
+fn extreme(edit rng: random.Rng) -> Amount {
+  Amount([0.0, 5e-324, 1e-310, 1.0, 1e50][rng.below(5)])
 }
 
 test "a level that's exactly on a limit is detected and needs no cut, unlike one just past it" (
@@ -95,10 +36,6 @@ test "no other report depends on which sources are controllable" (
   expect reaches(marked) == reaches(plain) and beds(marked) == beds(plain)
   expect stations(marked, drawn_policy(seed), 2) == stations(plain, drawn_policy(seed), 2)
   expect measures(marked, Amount(F64(limit)), 50) == measures(plain, Amount(F64(limit)), 50)
-}
-
-fn extreme(edit rng: random.Rng) -> Amount {
-  Amount([0.0, 5e-324, 1e-310, 1.0, 1e50][rng.below(5)])
 }
 
 test "no report overflows on the most extreme numbers that a file can hold" (seed: u32) {
