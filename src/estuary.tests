@@ -1,11 +1,9 @@
 import ./amount { Amount, zero }
 import ./drainage { Transfer, transfers }
-import ./helpers { random_file }
-import ./layout { Flow, Place, Reach }
+import ./helpers { flows, random_file }
+import ./layout { Place, Reach }
 import ./reader
 import ./weather { ByWeather }
-
-fn flows(dry: Flow, wet: Flow) -> ByWeather<Flow> { ByWeather { dry, wet } }
 
 // Two rivers enter Head, which drains through Mouth.
 fn creek() -> Layout {

@@ -2,10 +2,10 @@ import big { Integer }
 import random { Rng }
 import ./amount { Amount }
 import ./estuary { Estuary }
-import ./layout { Layout }
+import ./layout { Flow, Layout }
 import ./refusals
 import ./solution
-import ./weather { Weather }
+import ./weather { ByWeather, Weather }
 
 // Whether two results agree to nine digits.
 pub fn is_close(a: F64, b: F64) -> Bool { (a - b).abs() <= 1e-9 * max(a.abs(), b.abs()) }
@@ -15,6 +15,8 @@ pub fn exactly(part: Amount) -> Integer {
   (fraction, exponent) = part.value.frexp()
   Integer.from_int(Int(fraction.ldexp(53))).shl(1200 - 53 + exponent)
 }
+
+pub fn flows(dry: Flow, wet: Flow) -> ByWeather<Flow> { ByWeather { dry, wet } }
 
 fn one_of(edit rng: Rng, choices: [Str]) -> Text { choices[rng.below(choices.size)] }
 

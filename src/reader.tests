@@ -1,3 +1,5 @@
+import ./helpers { flows }
+
 const every_kind = """
   link Head sea flow=-0.5/2.5 mixing=4
   estuary salinity=34 decay=1/0.5
@@ -13,8 +15,6 @@ const every_kind = """
 fn amounts(dry: F64, wet: F64) -> ByWeather<Amount> {
   ByWeather { dry: Amount(dry), wet: Amount(wet) }
 }
-
-fn flows(dry: Flow, wet: Flow) -> ByWeather<Flow> { ByWeather { dry, wet } }
 
 test "every kind of line is read, in any order" {
   text = each(every_kind, "\u{feff}{every_kind.replace("\n", "\r\n")}")

@@ -100,6 +100,19 @@ test "the check refuses cuts that fall short in either weather, at any bed" {
   expect not meets_limit_exactly(beds, [33.33], Amount(20.0))
 }
 
+// Every way to make just one of the cuts a hundredth of a percent smaller.
+fn with_one_smaller(cuts: [Cut]) -> List<List<Cut>> {
+  var found = List<List<Cut>>()
+  for source, cut in cuts {
+    if cut == 0 { continue }
+    var smaller = copy cuts
+    smaller[source] = cut - 0.01
+    found.push(smaller)
+  }
+
+  found
+}
+
 // In exact arithmetic.
 fn is_safe(drawn: [ByWeather<[u16; 4]>], cuts: [Cut], limit: u16) -> Bool {
   drawn.flat_map(bed => [bed.dry, bed.wet]).all(parts => {
@@ -122,12 +135,7 @@ test "both plans meet the limit, and no cut could be a hundredth of a percent sm
     expect not is_safe(drawn, plans.equal.map(cut => cut - 0.01), limit)
   }
 
-  for source, cut in plans.targeted {
-    if cut == 0 { continue }
-    var smaller = copy plans.targeted
-    smaller[source] = cut - 0.01
-    expect not is_safe(drawn, smaller, limit)
-  }
+  for smaller in with_one_smaller(plans.targeted) { expect not is_safe(drawn, smaller, limit) }
 }
 
 test "limits and contributions at the ends of a float's range are met" {
@@ -136,6 +144,38 @@ test "limits and contributions at the ends of a float's range are met" {
   limit = Amount(each(0.0, 5e-324, 1e-320, 1e-300, 1.0, F64.max_value()))
   plans = plan(beds, sources_of(amounts([1e50, 5e-324, 1.0])), limit)
   expect meets_limit_exactly(beds, plans.targeted, limit)
+}
+
+fn sparing(wild: [Int], take cuts: List<Cut>) -> List<Cut> {
+  for at in wild { cuts[at] = 0 }
+  cuts
+}
+
+// Draws the loads, and checks that both plans are just enough, or else that no cuts would be. The
+// rows are each bed's contributions in dry weather, and then in wet.
+fn check_just_enough(edit rng: random.Rng, rows: [List<F64>], limit: Amount, wild: [Int] = []) {
+  beds = rows.chunks(2).map(pair => bed(pair[0], pair[1]))
+  source_count = rows[0].size
+  sources = sources_of(List.filled_by(source_count, _ => Amount(rng.float())), wild)
+  if not meets_limit_exactly(beds, sparing(wild, List<Cut>.filled(source_count, 100)), limit) {
+    expect plan(beds, sources, limit) fails Unattainable { .. }
+    return
+  }
+
+  plans = plan(beds, sources, limit)
+  equal = plans.equal.max() else panic("there's a source")
+  expect plans.equal == sparing(wild, List.filled(source_count, equal))
+  expect plans.targeted == sparing(wild, plans.targeted)
+  expect meets_limit_exactly(beds, plans.equal, limit)
+  expect meets_limit_exactly(beds, plans.targeted, limit)
+  if equal > 0 {
+    smaller = sparing(wild, List<Cut>.filled(source_count, equal - 0.01))
+    expect not meets_limit_exactly(beds, smaller, limit)
+  }
+
+  for smaller in with_one_smaller(plans.targeted) {
+    expect not meets_limit_exactly(beds, smaller, limit)
+  }
 }
 
 test "in exact arithmetic, the cuts are just enough for contributions of any size" (seed: u32) {
@@ -149,21 +189,24 @@ test "in exact arithmetic, the cuts are just enough for contributions of any siz
     )
   })
 
-  beds = rows.chunks(2).map(pair => bed(pair[0], pair[1]))
-  limit = Amount(scale)
-  plans = plan(beds, sources_of(List.filled_by(source_count, _ => Amount(rng.float()))), limit)
-  expect meets_limit_exactly(beds, plans.equal, limit)
-  expect meets_limit_exactly(beds, plans.targeted, limit)
-  if plans.equal[0] > 0 {
-    expect not meets_limit_exactly(beds, plans.equal.map(cut => cut - 0.01), limit)
-  }
+  check_just_enough(edit rng, rows, Amount(scale))
+}
 
-  for source, cut in plans.targeted {
-    if cut == 0 { continue }
-    var smaller = copy plans.targeted
-    smaller[source] = cut - 0.01
-    expect not meets_limit_exactly(beds, smaller, limit)
-  }
+test "in exact arithmetic, the controllable sources are cut just enough, unless nothing is" (
+  seed: u32,
+) {
+  var rng = random.new(seed)
+  scale = [1e-318, 1e-9, 1.0, 230.0, 1e50][rng.below(5)]
+  source_count = 1 + rng.below(6)
+  wild = List.filled_by(source_count, at => at).filter(_ => rng.below(3) == 0)
+  rows = List.filled_by(2 + 2 * rng.below(3), _ => {
+    List.filled_by(source_count, at => {
+      most = if wild.has(at) { 0.4 } else { F64(10).pow(6.0 * rng.float() - 2.0) }
+      F64(rng.below(3)) * scale * most * rng.float()
+    })
+  })
+
+  check_just_enough(edit rng, rows, Amount(scale), wild)
 }
 
 test "cuts only count as the least if they lose no more than rounding must" {
@@ -188,70 +231,28 @@ fn rivals_of(cuts: [Cut]) -> List<List<Cut>> {
   rivals_of(cuts[1..]).flat_map(rest => choices.map(choice => [choice] + rest))
 }
 
-test "no rival that meets the limit spares 0.01% more of the load" (seed: u32) {
-  var rng = random.new(seed)
-  source_count = 2 + rng.below(3)
-  rows = List.filled_by(2, _ => List.filled_by(source_count, _ => round_or_trace(edit rng)))
-  beds = [bed(rows[0], rows[rng.below(2)])]
-  loads = List.filled_by(source_count, _ => Amount(1.0 + rng.float()))
-  plans = plan(beds, sources_of(loads), Amount(1.0))
+// Draws the loads of the first `count` sources, and checks that no rival does better under a limit
+// of 1. Any later source is wildlife, with a vast load.
+fn check_no_rival(edit rng: random.Rng, only_bed: BedExposure, count: Size) {
+  (beds, limit) = ([only_bed], Amount(1.0))
+  wild = List.filled_by(only_bed.contributions.dry.size - count, at => count + at)
+  loads = List.filled_by(count, _ => Amount(1.0 + rng.float()))
+  plans = plan(beds, sources_of(loads + wild.map(_ => Amount(1e9)), wild), limit)
   most = remaining(loads, plans.targeted).value + 1.01e-4 * amount.total(loads).value
-  for rival in rivals_of(plans.targeted) {
+  for rival in rivals_of(plans.targeted[..count]) {
     expect remaining(loads, rival).value <= most
-      or not meets_limit_exactly(beds, rival, Amount(1.0))
+      or not meets_limit_exactly(beds, rival + wild.map(_ => Cut(0)), limit)
   }
 
   expect plans.is_least
 }
 
-fn draw_wild(edit rng: random.Rng, source_count: Int) -> List<Int> {
-  List.filled_by(source_count, at => at).filter(_ => rng.below(3) == 0)
-}
-
-fn sparing(wild: [Int], take cuts: List<Cut>) -> List<Cut> {
-  for at in wild { cuts[at] = 0 }
-  cuts
-}
-
-test "in exact arithmetic, the controllable sources are cut just enough, unless nothing is" (
-  seed: u32,
-) {
+test "no rival that meets the limit spares 0.01% more of the load" (seed: u32) {
   var rng = random.new(seed)
-  scale = [1e-318, 1e-9, 1.0, 230.0, 1e50][rng.below(5)]
-  source_count = 1 + rng.below(6)
-  wild = draw_wild(edit rng, source_count)
-  rows = List.filled_by(2 + 2 * rng.below(3), _ => {
-    List.filled_by(source_count, at => {
-      most = if wild.has(at) { 0.4 } else { F64(10).pow(6.0 * rng.float() - 2.0) }
-      F64(rng.below(3)) * scale * most * rng.float()
-    })
-  })
-
-  beds = rows.chunks(2).map(pair => bed(pair[0], pair[1]))
-  limit = Amount(scale)
-  sources = sources_of(List.filled_by(source_count, _ => Amount(rng.float())), wild)
-  if not meets_limit_exactly(beds, sparing(wild, List<Cut>.filled(source_count, 100)), limit) {
-    expect plan(beds, sources, limit) fails Unattainable { .. }
-    return
-  }
-
-  plans = plan(beds, sources, limit)
-  equal = plans.equal.max() else panic("there's a source")
-  expect plans.equal == sparing(wild, List.filled(source_count, equal))
-  expect plans.targeted == sparing(wild, plans.targeted)
-  expect meets_limit_exactly(beds, plans.equal, limit)
-  expect meets_limit_exactly(beds, plans.targeted, limit)
-  if equal > 0 {
-    smaller = sparing(wild, List<Cut>.filled(source_count, equal - 0.01))
-    expect not meets_limit_exactly(beds, smaller, limit)
-  }
-
-  for source, cut in plans.targeted {
-    if cut == 0 { continue }
-    var smaller = copy plans.targeted
-    smaller[source] = cut - 0.01
-    expect not meets_limit_exactly(beds, smaller, limit)
-  }
+  count = 2 + rng.below(3)
+  rows = List.filled_by(2, _ => List.filled_by(count, _ => round_or_trace(edit rng)))
+  drawn = bed(rows[0], rows[rng.below(2)])
+  check_no_rival(edit rng, drawn, count)
 }
 
 test "no rival spares 0.01% more of the controllable load, however little room there is" (
@@ -264,14 +265,5 @@ test "no rival spares 0.01% more of the controllable load, however little room t
     List.filled_by(count, _ => round_or_trace(edit rng)) + [wildlife]
   })
 
-  beds = [bed(rows[0], rows[1])]
-  loads = List.filled_by(count, _ => Amount(1.0 + rng.float()))
-  plans = plan(beds, sources_of(loads + [Amount(1e9)], wild: [count]), Amount(1.0))
-  most = remaining(loads, plans.targeted).value + 1.01e-4 * amount.total(loads).value
-  for rival in rivals_of(plans.targeted[..count]) {
-    expect remaining(loads, rival).value <= most
-      or not meets_limit_exactly(beds, rival + [Cut(0)], Amount(1.0))
-  }
-
-  expect plans.is_least
+  check_no_rival(edit rng, bed(rows[0], rows[1]), count)
 }

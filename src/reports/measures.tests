@@ -2,7 +2,7 @@
 import ../amount { Amount }
 import ../estuary { Estuary }
 import ../helpers { random_file }
-import ../layout { Layout, Source }
+import ../layout { Layout }
 import ../measure_model { cut_of }
 import ../read_back { hundredths, position, rows_under, shows }
 import ../refusals

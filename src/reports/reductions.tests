@@ -3,7 +3,7 @@ import random
 import ../amount { Amount }
 import ../estuary { Estuary }
 import ../helpers { random_file, with_wildlife }
-import ../layout { Layout, Source }
+import ../layout { Layout }
 import ../notation { number }
 import ../read_back { hundredths, position, rows_under, shows, value_of }
 import ../refusals
