@@ -48,7 +48,11 @@ pub fn main_items(beds: [BedExposure], source_count: Size, main_share: Percent) 
   }
 
   var found = by_item(source_count, _ => false)
-  for bed in beds {
+  for at, bed in beds {
+    invariant found.size == 2 * source_count and every item, is_found in found {
+      is_found == is_main(source_of(item), weather_of(item), beds[..at], main_share)
+    }
+
     here = standing_out(bed.contributions, main_share)
     for item, edit is_found in found { is_found = is_found or here[item] }
   }
