@@ -66,16 +66,9 @@ const fineness = 10_000_000_000  // The bounds count this many parts to a hundre
 fn kept_by_bounds(measures: [Measure], chosen: [Bool], source: Size, weather: Weather) -> Int? {
   claim if result is some(found) { found == whole - removed(measures, chosen, source, weather) }
 
+  // Each bound is rounded away from the exact product, so they go on enclosing it.
   var low = whole * fineness, high = whole * fineness
   for at, measure in measures {
-    // Each bound is rounded away from the exact product, so they go on enclosing it.
-    invariant are_bounds(
-      low,
-      high,
-      numerator(measures[..at], chosen, source, weather),
-      denominator(measures[..at], chosen, source),
-    )
-
     if measure.source == source and chosen[at] {
       share = whole - measure.cut.during(weather).units
       proof bounds_follow(

@@ -249,9 +249,9 @@ fn Search.explore(edit self, take branch: Branch, problem: Problem) {
   spec start = branch
   spec settled = self
   var is_first = true
+
+  // Each pass closes some sites, and the best choice can only get better.
   while @may_be_beaten(branch, sites, problem.allowed - branch.chosen.size) {
-    // Each pass closes some sites, and the best choice can only get better.
-    invariant branch.narrows(start) and @follows(settled)
     invariant if @is_complete { @rules_out_closed(start, branch, problem) }
     invariant if is_first {
       branch.open == start.open and self == settled

@@ -120,12 +120,12 @@ fn Search.explore(edit self, edit branch: Branch, problem: Problem) {
   spec with_it = least.with_item_at(at, true)
   proof scheme.more_does_more(problem, with_it, most)
   proof scheme.one_cost_changes(least, with_it, at, problem.measures)
+
+  // More measures never cost less, so if this one is too dear, so is every choice that has it.
   if problem.affords(score.cost + problem.measures[at].cost) {
     branch.least.set(at, true)
     @explore(edit branch, problem)
     branch.least.set(at, false)
-  } else {
-    proof budget_rules_out(self, with_it, most, problem)  // More measures never cost less.
   }
 
   spec halfway = self

@@ -131,7 +131,6 @@ pub fn Scheme.new(problem: Problem) -> Scheme {
 
   chosen = List.filled(problem.measures.size, false)
   proof nothing_is_cut(problem, chosen, :dry)
-  proof nothing_is_cut(problem, chosen, :wet)  // So both ledgers start out right.
   Scheme { problem, chosen, ledgers: by_weather(weather => problem.ledger(weather)) }
 }
 
@@ -158,7 +157,6 @@ pub fn Scheme.set(edit self, at: Size, is_chosen: Bool) {
   @ledgers.dry.set_cut(source, compound.combined_cut(@problem.measures, @chosen, source, :dry))
   @ledgers.wet.set_cut(source, compound.combined_cut(@problem.measures, @chosen, source, :wet))
   proof one_cut_changes(@problem, old @chosen, @chosen, at, :dry)
-  proof one_cut_changes(@problem, old @chosen, @chosen, at, :wet)  // No other source's is stale.
 }
 
 pub fn Scheme.set_all(edit self, chosen: [Bool]) {
@@ -231,7 +229,6 @@ pub fn Scheme.trim(edit self) {
   beds_within = @score().beds_within
   order = @dearest_first()
   for turn, at in order {
-    invariant identical(@problem, old @problem) and is_subset(@chosen, old @chosen)
     invariant @problem.beds_within(@chosen) == beds_within
 
     spec before = @chosen

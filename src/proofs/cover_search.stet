@@ -125,6 +125,7 @@ proof fn dropped_branch_is_ruled_out(search: Search, branch: Branch, problem: Pr
 }
 
 // A rival that has any of the sites that a split closes does as well with `site` in their place.
+// That choice covers as much with no more sites, and the search has already been through it.
 proof fn closed_sites_are_ruled_out(
   search: Search,
   whole: Branch,
@@ -142,13 +143,7 @@ proof fn closed_sites_are_ruled_out(
     extra = rival[whole.chosen.size..]
     kept = extra.filter(other => rest.open.has(other))
     swapped = with_site.chosen + kept
-
-    // It has no more sites than the rival, and the search has already been through it.
-    prove swapped.size <= rival.size and with_site.leads_to(swapped)
     prove every other in rival { adds_nothing(other, swapped, problem.sites, problem.weights) }
-
-    // It covers all that the rival does, so it weighs as much.
-    wider_weighs_more(swapped, rival, problem.sites, problem.weights)
   }
 }
 

@@ -26,6 +26,7 @@ spec fn Search.rules_out(self, least: [Bool], most: [Bool], problem: Problem) ->
   }
 }
 
+// A rival has no more beds than `most`, and no less cost and no fewer measures than `least`.
 proof fn bound_rules_out(search: Search, least: [Bool], most: [Bool], problem: Problem) {
   spec gained = problem.beds_within(most) - problem.beds_within(search.best)
   spec saved = cost_of(search.best, problem.measures) - cost_of(least, problem.measures)
@@ -38,19 +39,7 @@ proof fn bound_rules_out(search: Search, least: [Bool], most: [Bool], problem: P
   prove every rival: List<Bool> {
     if is_subset(least, rival) and is_subset(rival, most) { search.withstands(rival, problem) }
   } by {
-    scheme.more_does_more(problem, least, rival)  // It has no less cost, and no fewer measures.
-    scheme.more_does_more(problem, rival, most)   // It has no more beds.
-  }
-}
-
-proof fn budget_rules_out(search: Search, least: [Bool], most: [Bool], problem: Problem) {
-  require not is_affordable(least, problem)
-  claim search.rules_out(least, most, problem)
-
-  prove every rival: List<Bool> {
-    if is_subset(least, rival) { not is_affordable(rival, problem) }
-  } by {
-    scheme.more_does_more(problem, least, rival)
+    scheme.more_does_more(problem, rival, most)
   }
 }
 

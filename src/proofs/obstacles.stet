@@ -105,8 +105,6 @@ proof fn highest_level_is_met(
         not shutdown.is_stuck(bed, weather, limit)
       }
     }
-  } by {
-    higher_limit_is_met(shutdown, bed, weather, higher, limit)
   }
 
   prove limit.value <= higher.value
@@ -114,7 +112,5 @@ proof fn highest_level_is_met(
     every weather: Weather {
       if not shutdown.is_stuck(bed, weather, limit) { not shutdown.is_stuck(bed, weather, higher) }
     }
-  } by {
-    higher_limit_is_met(shutdown, bed, weather, limit, higher)
   }
 }

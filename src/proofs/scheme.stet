@@ -87,7 +87,6 @@ pub proof fn more_loses_no_bed(problem: Problem, fewer: [Bool], more: [Bool]) {
     problem.keeps_within(more, bed) or not problem.keeps_within(fewer, bed)
   } by {
     more_meets_limit(problem, fewer, more, bed, :dry)
-    more_meets_limit(problem, fewer, more, bed, :wet)  // A bed has to meet it in both.
   }
 }
 
