@@ -118,7 +118,6 @@ fn Search.explore(edit self, edit branch: Branch, problem: Problem) {
 
   at = branch.dearest_undecided() else panic("a branch that may do better has a measure to decide")
   spec with_it = least.with_item_at(at, true)
-  proof scheme.more_does_more(problem, with_it, most)
   proof scheme.one_cost_changes(least, with_it, at, problem.measures)
 
   // More measures never cost less, so if this one is too dear, so is every choice that has it.
