@@ -62,3 +62,20 @@ test "a damaged file is solved or refused, without a panic" (position: u16, new_
   _ = report.measures(damaged, Amount(43.0), 500_000)
   _ = report.stations(damaged, Policy { main_share: 10, detection_limit: amount.zero }, 2)
 }
+
+const readme: [u8] = embed "../README.md"
+const creek: [u8] = embed "../examples/creek.estuary"
+
+fn is_in_readme(shown: Str) -> Bool {
+  indented = shown.lines().map(line => if line.is_empty() { "\n" } else { "    {line}\n" })
+  readme.contains("\n\n{indented.join("")}\n")
+}
+
+test "README.md's first run is as it's shown" with scenarios {
+  command = each("beds FILE", "stations FILE --max 1")
+  with_tool(() => {
+    output = run_command(command.replace("FILE", "-"), input: creek).stdout
+    typed = command.replace("FILE", "examples/creek.estuary")
+    expect is_in_readme(creek.utf8_lossy()) and is_in_readme("$ tmp/estuary {typed}\n{output}")
+  })
+}
