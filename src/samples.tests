@@ -59,3 +59,17 @@ pub const geese = """
   source Outfall reach=Bay load=3456e7
   bed Flats reach=Creek
   """
+
+// It has no sources yet. A load of 864e9 brings exactly 100 to Flats.
+pub const bay = """
+  estuary salinity=34 decay=0
+  reach Bay volume=1e6
+  link Bay sea flow=0 mixing=10
+  bed Flats reach=Bay
+  """
+
+// Two lines to add to the bay.
+pub const twins = """
+  source North reach=Bay load=864e9
+  source South reach=Bay load=864e9
+  """

@@ -1,7 +1,7 @@
 // How the commands read or refuse a file, run through the real main.
 import server/scenarios { run_command }
 import ../main { commands, printed, refused, with_tool }
-import ../samples { fork, geese }
+import ../samples { bay, fork, geese }
 
 test "every reach that doesn't balance is refused by name" with scenarios {
   with_tool(() => {
@@ -47,13 +47,6 @@ test "a file that lacks a kind of line is told which" with scenarios {
 }
 
 test "a file with no sources doesn't get a clean bill" with scenarios {
-  bay = """
-    estuary salinity=34 decay=0
-    reach Bay volume=1e6
-    link Bay sea flow=0 mixing=10
-    bed Flats reach=Bay
-    """
-
   with_tool(() => {
     expect run_command("reductions - --limit 14", input: bay)
       == refused(["the file has no source line"])
@@ -163,5 +156,39 @@ test "every command refuses a bad value for controllable at its line" with scena
   with_tool(() => {
     expect run_command("{command} -", input: geese.replace("=no", "=no/yes"))
       == refused(["line 6: controllable=no/yes should be yes or no"])
+  })
+}
+
+test "a reach that's cut off in just one kind of weather is refused" with scenarios {
+  added = """
+    reach Lagoon volume=5000
+    link Lagoon Bay flow=0 mixing=0/3
+    source Farm reach=Bay load=864e9
+    """
+
+  with_tool(() => {
+    expect run_command("beds -", input: "{bay}\n{added}")
+      == refused([`reach "Lagoon" has no flow or mixing that leads to the sea in dry weather`])
+  })
+}
+
+test "a link that's given twice counts twice" with scenarios {
+  added = """
+    link Bay sea flow=0 mixing=10
+    source Gulls reach=Bay load=0/6912e4
+    source Drain reach=Bay load=0/864e9
+    """
+
+  with_tool(() => {
+    expect run_command("beds -", input: "{bay}\n{added}") == printed("""
+      Runoff per 100 mL, with beds ranked by their worse weather
+
+      Rank  Bed    Dry    Wet
+         1  Flats    0  50.00
+
+      Sources at Flats  Dry  Share       Wet   Share
+      Drain               0      -     50.00  99.99%
+      Gulls               0      -  4.00e-03   0.01%
+      """)
   })
 }

@@ -1,7 +1,7 @@
 // Cases of `measures` and of measure lines, run through the real main.
 import server/scenarios { run_command }
 import ../main { commands, printed, refused, with_tool }
-import ../samples { cove, fork, geese, heron }
+import ../samples { bay, cove, fork, geese, heron, twins }
 
 test "measures picks the cheapest that bring every bed within the limit" with scenarios {
   with_tool(() => {
@@ -254,5 +254,29 @@ test "a measure on a source that isn't controllable still counts" with scenarios
       Bed    Dry now  Dry after  Wet now  Wet after  Result
       Flats    50.00      44.00    50.00      44.00  brought within
       """)
+  })
+}
+
+test "a point in a cost is a decimal point" with scenarios {
+  added = """
+    measure Fence source=North cut=50 cost=250.000
+    measure Wetland source=South cut=90 cost=251
+    """
+
+  with_tool(() => {
+    expect run_command("measures - --limit 150 --budget 2.5e2", input: "{bay}\n{twins}\n{added}")
+      == printed("""
+        Beds above the limit of 150 per 100 mL: 1 of 1 now, 0 after
+        Chose 1 measure, costing 250
+
+        Measure  Source  Cost
+        Fence    North    250
+
+        Source  Dry cut  Wet cut
+        North    50.00%   50.00%
+
+        Bed    Dry now  Dry after  Wet now  Wet after  Result
+        Flats   200.00     150.00   200.00     150.00  brought within
+        """)
   })
 }

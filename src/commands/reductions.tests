@@ -2,7 +2,7 @@
 import server/scenarios { run_command }
 import ../main { printed, refused, with_tool }
 import ../refusals
-import ../samples { cove, fork, geese, heron, wildfowl }
+import ../samples { bay, cove, fork, geese, heron, twins, wildfowl }
 
 test "reductions gives an equal and a targeted set of cuts" with scenarios {
   // Inner needs Farm cut to 100. That leaves 50 at Outer, so Drain's 100 has to be halved.
@@ -137,7 +137,7 @@ test "a source that isn't controllable keeps its row and its whole load" with sc
 }
 
 test "several sources that aren't controllable count in each kind of weather" with scenarios {
-  bay = """
+  seals_and_geese = """
     estuary salinity=34 decay=0
     reach Creek volume=1000
     reach Bay volume=5000
@@ -152,7 +152,7 @@ test "several sources that aren't controllable count in each kind of weather" wi
     """
 
   with_tool(() => {
-    expect run_command("reductions - --limit 42", input: bay) == printed("""
+    expect run_command("reductions - --limit 42", input: seals_and_geese) == printed("""
       Beds above the limit of 42 per 100 mL: 2 of 2
       Either set of cuts meets the limit. The targeted one removes the least load.
 
@@ -237,5 +237,37 @@ test "if no source is controllable, a limit is either met already or refused" wi
   with_tool(() => {
     expect run_command("reductions - --limit 50", input: all_wild).stdout.contains("No reductions")
     expect run_command("reductions - --limit 49.99", input: all_wild).exit_code == 1
+  })
+}
+
+test "of like sources, the file's order decides which gets the targeted cut" with scenarios {
+  with_tool(() => {
+    expect run_command("reductions - --limit 150", input: "{bay}\n{twins}") == printed("""
+      Beds above the limit of 150 per 100 mL: 1 of 1
+      Either set of cuts meets the limit. The targeted one removes the least load.
+
+      Source          Equal cut  Targeted cut
+      North              25.00%         0.00%
+      South              25.00%        50.00%
+      (all the load)     25.00%        25.00%
+
+      Bed    Weather     Now  After equal  After targeted
+      Flats  dry      200.00       150.00          150.00
+      Flats  wet      200.00       150.00          150.00
+      """)
+  })
+}
+
+test "a trace in a refusal is rounded up, and has an exponent" with scenarios {
+  added = """
+    source Gulls reach=Bay load=0/10635840 controllable=no
+    source Drain reach=Bay load=864e9
+    """
+
+  with_tool(() => {
+    expect run_command("reductions - --limit 0", input: "{bay}\n{added}") == refused([
+      `no cuts can bring bed "Flats" within the limit of 0 in wet weather: `
+        + "sources that aren't controllable bring 1.24e-03 on their own",
+    ])
   })
 }

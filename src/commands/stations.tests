@@ -1,7 +1,7 @@
 // Cases of `stations`, run through the real main.
 import server/scenarios { run_command }
 import ../main { printed, with_tool }
-import ../samples { cove, dead_end, fork, heron }
+import ../samples { bay, cove, dead_end, fork, heron, twins }
 
 // Outfall brings 222 to Quay, and 0.000155 to Bridge.
 const upriver = """
@@ -369,4 +369,13 @@ test "options that are out of range exit with 2" with scenarios {
   options =
     each("", "--max -1", "--max 1 --share 0", "--max 1 --share 101", "--max 1 --detection -1")
   with_tool(() => { expect run_command("stations fork {options}").exit_code == 2 })
+}
+
+test "of two equal sources, neither is main if that takes over half" with scenarios {
+  added = "station Quay reach=Bay access=yes"
+
+  with_tool(() => {
+    expect run_command("stations - --max 1 --share 50.01", input: "{bay}\n{twins}\n{added}")
+      == printed("No source supplies 50.01% of the runoff at any bed, so no stations are chosen.")
+  })
 }
