@@ -7,7 +7,7 @@ import ./helpers { exactly }
 import ./layout { Measure }
 import ./percent { Cut, Percent }
 import ./scheme { Problem, Score }
-import ./weather { ByWeather, Weather, by_weather }
+import ./weather { Weather, by_weather }
 
 // Each source's contribution at each bed is a whole number.
 pub data Model { beds: List<BedExposure>, limit: Int, source_count: Size, measures: List<Measure> }

@@ -1,7 +1,7 @@
 import big { Integer }
 import random
 import ./helpers { exactly }
-import ./weather { ByWeather, by_weather }
+import ./weather { ByWeather }
 
 fn amounts(values: [F64]) -> List<Amount> { values.map(value => Amount(value)) }
 
